@@ -1,0 +1,19 @@
+# Notes
+
+## Open questions
+- **Which supplier?** SPEC.md names no API, so the tool speaks a small one of its own, which
+  README.md gives. A real supplier's will need changes in src/supplier.stet.
+- **Which multipliers and waste factors?** SPEC.md gives no figures. The multipliers are the slope's
+  length over its run, to the nearest ten-thousandth, for whole pitches from 0 to 24 in 12. Waste is
+  10% for a plain plane, 15% with one of valleys, hips and dormers, and 20% with two or three.
+- **When is an email "sent"?** It's taken to be when the mail relay gets the message's last line.
+  How long the relay then takes to deliver it is out of the tool's hands.
+
+## Rules that must always hold
+1. I never run short of shingles. A plane's bundles are its plan area, times its pitch multiplier,
+   times one plus its waste, rounded up to a third of a square, and never less than that product.
+2. The quote's total is the exact sum of its line items, in cents.
+3. The homeowner is quoted the prices that the supplier holds, for all that the roof needs.
+4. No quote is emailed before a price hold has been placed for it.
+5. No quote is emailed at or after its hold's expiry, and each one states that expiry.
+6. I'm never told that a quote wasn't sent when it may have been, or that it was when it wasn't.

@@ -6,6 +6,7 @@ pub const bundles_per_square = 3
 
 pub type SquareFeet = Decimal(2)
 pub type PlanArea = SquareFeet where it > 0, "must be more than 0"
+pub type Multiplier = Decimal(4)
 
 // Inches of rise in 12 inches of run.
 pub type Pitch = Int where 0 <= it <= 24

@@ -1,0 +1,11 @@
+{
+  "homeowner": { "name": "Zoë Müller", "email": "zoe@home.example" },
+  "address": "12 Cañada Road",
+  "shingles": { "sku": "ARCH-SLATE" },
+  "underlayment": { "sku": "SYN-10", "squares_per_roll": 10 },
+  "planes": [
+    { "name": "Front", "plan_area": 720, "pitch": 6, "valleys": true, "dormers": true },
+    { "name": "Back", "plan_area": 720, "pitch": 6 },
+    { "name": "Garage", "plan_area": 412.5, "pitch": 4, "hips": true }
+  ]
+}

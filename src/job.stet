@@ -1,0 +1,25 @@
+// A job, as the roofer writes it down: who it's for, what goes on the roof, and the roof's planes.
+import json { Json }
+import smtp
+import ./roof
+
+// Text that can stand in a line of an email or a terminal.
+pub type Line = Text
+  where not it.is_blank(), "can't be blank",
+    not it.chars.any(char => char.is_unsafe_to_print()), "can't have control characters"
+
+pub type Email = Text where smtp.Address.parse(it) is not none, "must be one email address"
+pub type Positive = Int where it >= 1
+pub type Planes = List<roof.Plane> where it.size > 0, "must have at least one plane"
+
+pub data Contact is Json { name: Line, email: Email }
+pub data Shingles is Json { sku: Line }
+pub data Underlayment is Json { sku: Line, squares_per_roll: Positive }
+
+pub data Job is Json {
+  homeowner: Contact,
+  address: Line,
+  shingles: Shingles,
+  underlayment: Underlayment,
+  planes: Planes,
+}

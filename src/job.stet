@@ -22,4 +22,4 @@ pub data Job is Json {
   shingles: Shingles,
   underlayment: Underlayment,
   planes: Planes,
-}
+} where shingles.sku != underlayment.sku, "shingles and underlayment need different SKUs"

@@ -36,6 +36,7 @@ table Mistake     | right: Str               | wrong: Str                       
   misspelled      | "valleys"                | "valley"                            | "valley isn't allowed"
   two_addresses   | "zoe@home.example"       | "zoe@home.example,eve@else.example" | "homeowner.email"
   line_break      | "Road"                   | `Road\r\nBcc: eve@else.example`     | "address"
+  one_sku         | "SYN-10"                 | "ARCH-SLATE"                        | "different SKUs"
   empty_roll      | `"squares_per_roll": 10` | `"squares_per_roll": 0`             | "squares_per_roll"
 }
 

@@ -1,9 +1,21 @@
-// The files in example/, for tests to start from.
+// The files in example/ and a hold that suits them, for tests to start from.
 import json
+import ./hold { HeldItem, Hold }
 import ./job { Job }
 
 pub const job_json: Str = embed "../example/job.json"
 
 pub fn sample_job() -> Job {
   json.decode_strict<Job>(job_json) catch e { panic("{e}") }
+}
+
+pub fn sample_hold(expires_at: Moment) -> Hold {
+  Hold {
+    id: "H-1042",
+    expires_at,
+    items: [
+      HeldItem { sku: "ARCH-SLATE", quantity: 72, unit_price: 38.45 },
+      HeldItem { sku: "SYN-10", quantity: 3, unit_price: 112.99 },
+    ],
+  }
 }

@@ -1,0 +1,25 @@
+// A price hold, which is the supplier's promise to sell some items at fixed prices for a time.
+import json { Json }
+import ./job { Line, Positive }
+
+pub type Usd = Decimal(2)
+pub type Price = Usd where it >= 0, "can't be negative"
+
+pub data Item is Json { sku: Line, quantity: Positive }
+pub data HeldItem is Json { sku: Line, quantity: Positive, unit_price: Price }
+pub data Hold is Json { id: Line, expires_at: Moment, items: List<HeldItem> }
+
+pub spec fn Hold.promises(self, item: Item, price: Usd) -> Bool {
+  @items.any(
+    held => held.sku == item.sku and held.quantity >= item.quantity and held.unit_price == price
+  )
+}
+
+// Returns none unless the hold lists the item just once, and holds enough of it.
+pub fn Hold.price_of(self, item: Item) -> Price? {
+  claim if result is some(price) { @promises(item, price) }
+
+  if @items.count(held => held.sku == item.sku) > 1 { return none }
+  found = try @items.first_where(held => held.sku == item.sku)
+  if found.quantity >= item.quantity { found.unit_price } else { none }
+}

@@ -1,0 +1,64 @@
+// Prices a job from the supplier's hold and the roofer's rate for labor.
+import ./hold { Hold, Item, Price, Usd }
+import ./job { Job, Line }
+import ./roof
+import ./takeoff { TooLarge }
+
+// What a job needs from the supplier: bundles of shingles, and rolls of underlayment.
+pub data Order { shingles: Item, underlayment: Item }
+
+pub fn order_for(job: Job) -> Order {
+  needs = takeoff.measure(job)
+  Order {
+    shingles: Item { sku: job.shingles.sku, quantity: needs.bundles },
+    underlayment: Item { sku: job.underlayment.sku, quantity: needs.rolls },
+  }
+}
+
+pub data LineItem { unit_price: Price, amount: Usd }
+
+pub type Quote {
+  pub readonly order: Order,
+  pub readonly hold: Hold,
+  pub readonly shingles: LineItem,
+  pub readonly underlayment: LineItem,
+  pub readonly labor: LineItem,  // Its unit is a square.
+  pub readonly total: Usd,
+}
+  claim @total.units == @shingles.amount.units + @underlayment.amount.units + @labor.amount.units
+  claim is_as_held(@shingles, @order.shingles, @hold)
+  claim is_as_held(@underlayment, @order.underlayment, @hold)
+
+spec fn is_as_held(line: LineItem, item: Item, hold: Hold) -> Bool {
+  hold.promises(item, line.unit_price)
+    and line.amount.units == line.unit_price.units * item.quantity
+}
+
+pub data NotHeld { item: Item }
+
+fn from_cents(cents: i128) -> Usd { Usd.units(Int.of(cents) else fail TooLarge {}) }
+
+fn material_line(item: Item, hold: Hold) -> LineItem {
+  unit_price = hold.price_of(item) else fail NotHeld { item }
+  LineItem { unit_price, amount: from_cents(i128(unit_price.units) * item.quantity) }
+}
+
+fn labor_line(bundles: Int, per_square: Price) -> LineItem {
+  amount = per_square.mul_div(bundles, roof.bundles_per_square, :half_up) else fail TooLarge {}
+  LineItem { unit_price: per_square, amount }
+}
+
+pub fn price(order: Order, hold: Hold, labor_per_square: Price) -> Quote {
+  claim if succeeds { result.order == order and result.hold == hold }
+
+  // Labor is for the squares of shingles, to the nearest cent.
+  claim if succeeds {
+    -1 <= 3 * result.labor.amount.units - labor_per_square.units * order.shingles.quantity <= 1
+  }
+
+  shingles = material_line(order.shingles, hold)
+  underlayment = material_line(order.underlayment, hold)
+  labor = labor_line(order.shingles.quantity, labor_per_square)
+  total = from_cents(i128(shingles.amount.units) + underlayment.amount.units + labor.amount.units)
+  Quote { order, hold, shingles, underlayment, labor, total }
+}

@@ -1,0 +1,39 @@
+import ./hold { HeldItem }
+import ./samples { sample_hold, sample_job }
+
+fn price_sample(change: fn(edit List<HeldItem>)) -> Quote {
+  var hold = sample_hold(Moment.epoch())
+  change(edit hold.items)
+  price(order_for(sample_job()), hold, 185.50)
+}
+
+test "a quote has the held prices, in whatever order they come" {
+  is_reversed = each(false, true)
+  quote = price_sample(items => if is_reversed { items.reverse() })
+  expect quote.shingles == LineItem { unit_price: 38.45, amount: 2768.40 }
+  expect quote.underlayment == LineItem { unit_price: 112.99, amount: 338.97 }
+  expect quote.labor == LineItem { unit_price: 185.50, amount: 4452.00 }
+  expect quote.total == 7559.37
+}
+
+test "the homeowner pays for what the roof needs, even if more is held" {
+  expect price_sample(items => items[0].quantity = 100).total == 7559.37
+}
+
+test "a hold that leaves out an item, holds too few or has two prices can't be quoted" {
+  expect price_sample(items => items.truncate(1)) fails NotHeld(e) and e.item.sku == "SYN-10"
+  expect price_sample(items => items[0].quantity = 71) fails NotHeld(e) and e.item.quantity == 72
+  expect price_sample(items => items.push(HeldItem { ..items[0], unit_price: 50 })) fails NotHeld(_)
+}
+
+test "labor for part of a square is rounded to the nearest cent" {
+  expect labor_line(1, 100).amount == 33.33
+  expect labor_line(2, 100).amount == 66.67
+}
+
+test "a line or a total that's too large to count is refused" {
+  most = Int.max_value()
+  unit_price: Price = Usd.units(each(most, most / 72))
+  expect price_sample(items => items[0].unit_price = unit_price) fails TooLarge(_)
+  expect labor_line(4, Usd.units(most)) fails TooLarge(_)
+}

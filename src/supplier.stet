@@ -1,0 +1,39 @@
+// The supplier's server. README.md gives its API.
+import json { Json }
+import uuid
+import web
+import ./hold { Hold, Item }
+import ./job { Line, Positive }
+import ./quote { Order }
+
+pub type Supplier { api: web.Client }
+
+pub fn Supplier.new(api: web.Client) -> Supplier {
+  Supplier { api: web.Client { ..api, timeout: 10s, retry: web.Retry { max_attempts: 3 } } }
+}
+
+// After `unconfirmed`, the supplier may have placed a hold that we know nothing of.
+pub type HoldFailure = refused(reason: Text) | unconfirmed(reason: Text)
+
+data HoldRequest is Json { items: List<Item>, days: Positive }
+data Refusal is Json { reason: Line }
+
+// Every attempt has the same idempotency key, so a lost reply doesn't lead to a second hold.
+pub fn Supplier.place_hold(self, order: Order, days: Positive) -> Hold {
+  key = "{uuid.v4(Random.bytes(16))}"
+  body = json.encode(HoldRequest { items: [order.shingles, order.underlayment], days })
+  call = web.Request { method: "POST", headers: [("idempotency-key", key)], body: :json(body) }
+
+  sent = @api.send("/holds", call)
+  :response(response) = sent else fail HoldFailure.unconfirmed("{sent.describe()}")
+  match response.status {
+    200 | 201 => response.parse_json<Hold>() catch e {
+      fail HoldFailure.unconfirmed(e.operator_message())
+    }
+    422 => {
+      refusal = json.try_decode<Refusal>(response.body.utf8_lossy())
+      fail HoldFailure.refused(refusal?.reason else "it gave no reason")
+    }
+    else => fail HoldFailure.unconfirmed("it answered with status {response.status}")
+  }
+}

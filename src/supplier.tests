@@ -1,0 +1,74 @@
+// The supplier here is a scripted peer on a simulated network.
+import client
+import fake_net
+import test_peers { Step, response_steps, with_peers }
+import ./samples { sample_hold, sample_job }
+
+with fake_net, Http = client.new_pool(quiet: true)
+
+const friday = Moment.from_seconds(1_804_237_200)
+
+type Outcome = held(Hold) | failed(HoldFailure)
+data Exchange { outcome: Outcome, requests: List<Text> }
+
+// Asks for a hold from a supplier that answers each request with the next of these replies.
+fn ask(replies: [List<Step>]) -> Exchange {
+  supplier = Supplier(web.Client { site: web.site("http://supplier:80") })
+  order = quote.order_for(sample_job())
+  var requests = List<Text>()
+  run = with_peers(
+    5m,
+    [test_peers.Server { port: 80 }],
+    [],
+    (_, received) => {
+      requests.push(test_peers.read_http_message(edit received) else return [])
+      replies[requests.size - 1]
+    },
+    () => Outcome.held(supplier.place_hold(order, 4)) catch e { Outcome.failed(e) },
+  )
+  expect requests.size == replies.size
+  Exchange { outcome: run.result else panic("the call never ended"), requests }
+}
+
+fn grant(after_ms: Int) -> List<Step> {
+  response_steps(after_ms, 201, json.encode(sample_hold(friday)))
+}
+
+test "a hold is asked for the job's bundles and rolls" {
+  exchange = ask([grant(9000)])
+  expect exchange.outcome == :held(sample_hold(friday))
+  expect exchange.requests[0].starts_with("POST /holds ")
+  expect exchange.requests[0].ends_with(
+    `{"items":[{"sku":"ARCH-SLATE","quantity":72},{"sku":"SYN-10","quantity":3}],"days":4}`
+  )
+}
+
+test "a refusal is final, and has the supplier's reason" {
+  expect ask([response_steps(5, 422, `{"reason":"out of stock"}`)]).outcome
+    == :failed(:refused("out of stock"))
+  expect ask([response_steps(5, 422, "<html>")]).outcome == :failed(:refused("it gave no reason"))
+}
+
+test "a busy, slow or dropped call is made again with the same key" {
+  first = each(response_steps(5, 503, ""), grant(11_000), [Step { action: :reset }])
+  exchange = ask([first, grant(5)])
+  expect exchange.outcome == :held(sample_hold(friday))
+  expect exchange.requests[0].contains("idempotency-key: ")
+  expect exchange.requests[0] == exchange.requests[1]
+}
+
+test "a supplier that never answers is tried three times" {
+  expect ask([[], [], []]).outcome is :failed(:unconfirmed(_))
+}
+
+test "only a 200 or a 201 with a whole hold counts as one" {
+  good = json.encode(sample_hold(friday))
+  reply = each(
+    response_steps(5, each(202, 401, 500), good),
+    response_steps(5, 201, good.first_bytes(good.size - 1)),
+    response_steps(5, 201, good.replace("expires_at", "until")),
+    response_steps(5, 201, good.replace("38.45", each("-38.45", "38.455"))),
+    response_steps(5, 201, good.replace("H-1042", `H\nPay by wire`)),
+  )
+  expect ask([reply]).outcome is :failed(:unconfirmed(_))
+}

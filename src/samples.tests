@@ -1,12 +1,18 @@
 // The files in example/ and a hold that suits them, for tests to start from.
 import json
+import ./company { Company }
 import ./hold { HeldItem, Hold }
 import ./job { Job }
 
 pub const job_json: Str = embed "../example/job.json"
+pub const company_json: Str = embed "../example/company.json"
 
 pub fn sample_job() -> Job {
   json.decode_strict<Job>(job_json) catch e { panic("{e}") }
+}
+
+pub fn sample_company() -> Company {
+  json.decode_strict<Company>(company_json) catch e { panic("{e}") }
 }
 
 pub fn sample_hold(expires_at: Moment) -> Hold {

@@ -1,0 +1,63 @@
+// The email that gives the homeowner a quote.
+import smtp
+import zone { Zone }
+import ./hold { Usd }
+import ./job { Contact, Job }
+import ./quote { LineItem, Quote }
+import ./takeoff
+
+pub fn dollars(amount: Usd) -> Text { "${amount.text().with_commas()}" }
+
+// The seconds are dropped, so the time that's stated is never later than the real one.
+pub fn time_text(moment: Moment, local: Zone) -> Text {
+  local.format("%A, %B %-d, %Y at %-I:%M %p %Z", moment)
+}
+
+fn mailbox(contact: Contact) -> smtp.Mailbox {
+  address = smtp.Address.parse(contact.email) else panic("an Email is a valid address")
+  smtp.Mailbox { name: contact.name, address }
+}
+
+fn line_text(label: Str, quantity: Str, line: LineItem) -> Text {
+  "{label}: {quantity} at {dollars(line.unit_price)} = {dollars(line.amount)}"
+}
+
+// The items aren't set in columns, since most mail programs use a proportional font.
+fn body(quote: Quote, job: Job, sender: Contact, local: Zone) -> Text {
+  shingles = quote.order.shingles
+  underlayment = quote.order.underlayment
+  bundles = shingles.quantity.with_noun("bundle", "bundles")
+  rolls = underlayment.quantity.with_noun("roll", "rolls")
+  unit = if shingles.quantity <= 3 { "square" } else { "squares" }
+  squares = "{takeoff.squares_text(shingles.quantity)} {unit}"
+
+  """
+    Dear {job.homeowner.name},
+
+    Here is our quote for the roof at {job.address}.
+
+    {line_text("Shingles ({shingles.sku})", bundles, quote.shingles)}
+    {line_text("Underlayment ({underlayment.sku})", rolls, quote.underlayment)}
+    {line_text("Labor", squares, quote.labor)}
+
+    Total: {dollars(quote.total)}
+
+    A square is 100 square feet of roof. The quantities allow for slope and waste.
+
+    Our supplier is holding these prices for you, under hold {quote.hold.id}.
+    The hold and this quote expire on {time_text(quote.hold.expires_at, local)}.
+    To accept, please reply before then.
+
+    {sender.name}
+
+    """
+}
+
+pub fn compose(quote: Quote, job: Job, sender: Contact, local: Zone) -> smtp.Mail {
+  smtp.Mail {
+    sender: mailbox(sender),
+    to: [mailbox(job.homeowner)],
+    subject: "Your roofing quote for {job.address}",
+    text: body(quote, job, sender, local),
+  }
+}

@@ -23,3 +23,13 @@ pub fn Hold.price_of(self, item: Item) -> Price? {
   found = try @items.first_where(held => held.sku == item.sku)
   if found.quantity >= item.quantity { found.unit_price } else { none }
 }
+
+// An email takes time to reach the relay, and the supplier's clock may be a little ahead of ours.
+pub const sending_margin = 1m
+
+pub fn Hold.has_time_to_send(self, now: Moment) -> Bool {
+  claim if result { now < @expires_at }
+  claim result == (@expires_at - now > 1m)
+
+  now + sending_margin < @expires_at
+}

@@ -1,0 +1,63 @@
+// Issues a quote: places a price hold, prices the job from it, and emails the homeowner.
+import smtp
+import zone { Zone }
+import server/mail
+import ./company { Company }
+import ./hold { Hold }
+import ./job { Job }
+import ./letter
+import ./quote { Quote }
+import ./supplier { Supplier }
+
+pub type Issuer {
+  pub company: Company,
+  pub supplier: Supplier,
+  pub relay: mail.Relay,
+  pub local: Zone,
+}
+
+pub type SendFailure = expired | not_sent(reason: Text) | perhaps_sent(reason: Text)
+
+// A quote whose hold was placed, but which may not have gone out.
+pub data Unsent { hold: Hold, why: SendFailure }
+
+// A write has to give up well inside the hold's sending margin.
+const mail_options = mail.Options { command_timeout: 2m, stall_timeout: 30s }
+
+fn is_still_held(hold: Hold) -> Bool {
+  claim last Clock.now returned now and result == hold.has_time_to_send(now)
+
+  hold.has_time_to_send(Clock.now())
+}
+
+// A relay can be slow, so the hold is checked again just before the line that completes the email.
+// There's only one attempt, since a second might give the homeowner two copies.
+fn send_while_held(relay: mail.Relay, take message: smtp.Mail, hold: Hold) fails SendFailure {
+  if not is_still_held(hold) { fail SendFailure.expired }
+
+  var has_expired = false
+  verdict = mail.try_send_smtp_if(relay, "", message, mail_options, confirm: () => {
+    has_expired = not is_still_held(hold)
+    not has_expired
+  })
+
+  if has_expired { fail SendFailure.expired }
+
+  match verdict {
+    :done(_) => {}
+    :outcome_unknown(e) => fail SendFailure.perhaps_sent(e.operator_message())
+    :give_up(e, _) | :retry(e) | :busy(e) => {
+      if e.had_no_effect() { fail SendFailure.not_sent(e.operator_message()) }
+      fail SendFailure.perhaps_sent(e.operator_message())
+    }
+  }
+}
+
+pub fn Issuer.issue(self, job: Job) -> Quote {
+  order = quote.order_for(job)
+  hold = @supplier.place_hold(order, @company.hold_days)
+  priced = quote.price(order, hold, @company.labor_per_square)
+  message = letter.compose(priced, job, @company.sender, @local)
+  send_while_held(@relay, message, hold) catch why { fail Unsent { hold, why } }
+  priced
+}

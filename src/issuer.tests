@@ -1,0 +1,157 @@
+// The supplier and the mail relay here are scripted peers, so these tests can set the timing of
+// each reply, and see what crosses the network.
+import client
+import fake_net
+import json
+import settings
+import test_peers { Step, response_steps, send, with_peers }
+import web
+import ./samples { sample_company, sample_hold, sample_job }
+
+with fake_net, Http = client.new_pool(quiet: true)
+
+const supplier_port = 80
+const relay_port = 25
+
+// How the two peers behave. The hold lasts from the start of the test.
+data Script {
+  hold_status: Int = 201,
+  hold_lasts: Duration = 96h,
+  hold_delay_ms: Int = 5,
+  relay_delay_ms: Int = 5,  // before each of its replies
+  recipient_reply: Text = "250 ok",
+  final_reply: Text? = "250 queued",  // With none, the relay hangs up.
+}
+
+type Outcome = sent | no_hold | unsent(SendFailure)
+
+// `arrivals` has the time at which the relay got each whole email.
+data Run { outcome: Outcome, was_relay_called: Bool, arrivals: List<Moment> }
+
+type FakeRelay { script: Script, is_in_body: Bool = false, arrivals: List<Moment> = [] }
+
+fn FakeRelay.reply(self, line: Str) -> List<Step> { [send(@script.relay_delay_ms, "{line}\r\n")] }
+
+fn FakeRelay.hear(edit self, edit received: List<u8>) -> List<Step> {
+  if @is_in_body {
+    if test_peers.read_until(edit received, "\r\n.\r\n") is none { return [] }
+    @is_in_body = false
+    @arrivals.push(Clock.now())
+    return @reply(@script.final_reply else return [Step { action: :close }])
+  }
+
+  command = test_peers.read_line(edit received) else return []
+  if command.starts_with("QUIT") { return [Step { action: :close }] }
+  if command.starts_with("RCPT") { return @reply(@script.recipient_reply) }
+  @is_in_body = command.starts_with("DATA")
+  @reply(if @is_in_body { "354 go on" } else { "250 ok" })
+}
+
+fn issue_sample() -> Outcome {
+  address = settings.parse_peer("relay:25") else panic("that's an address")
+  issuer = Issuer {
+    company: sample_company(),
+    supplier: Supplier(web.Client { site: web.site("http://supplier:80") }),
+    relay: mail.any_relay(address, start_tls: :never),
+    local: Zone.new_utc(),
+  }
+
+  _ = issuer.issue(sample_job()) catch e {
+    return match e {
+      Unsent(unsent) => :unsent(unsent.why)
+      supplier.HoldFailure(_) => :no_hold
+      else => panic("the sample can be priced")
+    }
+  }
+
+  :sent
+}
+
+fn completes_email(bytes: [u8]) -> Bool { bytes.ends_with("\r\n.\r\n") or bytes == ".\r\n".bytes }
+
+fn play(script: Script) -> Run {
+  expires_at = Clock.now() + script.hold_lasts
+  var relay = FakeRelay { script }, was_relay_called = false
+  played = with_peers(
+    1h,
+    [test_peers.Server { port: supplier_port }, test_peers.Server { port: relay_port }],
+    [],
+    (event, received) => {
+      if event.port == relay_port {
+        was_relay_called = true
+        return if event.kind is :opened {
+          relay.reply("220 relay")
+        } else {
+          relay.hear(edit received)
+        }
+      }
+
+      if test_peers.read_http_message(edit received) is none { return [] }
+      response_steps(script.hold_delay_ms, script.hold_status, json.encode(sample_hold(expires_at)))
+    },
+    () => issue_sample(),
+  )
+
+  // Whatever the script, an email is only completed after the supplier has granted a hold, and when
+  // the clock last read less than its expiry.
+  expect before Net.write(_, bytes) {
+    if completes_email(bytes) {
+      any Http.send returned :ok(:response(response)) { response.status == 201 }
+        and last Clock.now returned now
+        and now < expires_at
+    }
+  }
+
+  expect Net.write.calls.count(call => completes_email(call.args.bytes)) == relay.arrivals.size
+  expect relay.arrivals.all(arrival => arrival < expires_at)
+
+  outcome = played.result else panic("the run never ended")
+  Run { outcome, was_relay_called, arrivals: relay.arrivals }
+}
+
+test "the email waits for the hold, however long that takes" {
+  run = play(Script { hold_delay_ms: each(0, 9000) })
+  expect run.outcome == :sent and run.arrivals.size == 1
+}
+
+test "without a hold, the relay is never called" {
+  run = play(each(Script { hold_status: each(422, 503) }, Script { hold_delay_ms: 11_000 }))
+  expect run.outcome == :no_hold and not run.was_relay_called
+}
+
+test "a hold that has expired, or has only a minute left, isn't quoted" {
+  run = play(Script { hold_lasts: each(-24h, 0s, 1m) })
+  expect run.outcome == :unsent(:expired) and not run.was_relay_called
+}
+
+test "a hold with just over a minute left is quoted" {
+  expect play(Script { hold_lasts: 61s }).outcome == :sent
+}
+
+test "a hold that runs out while the relay is slow stops the email" {
+  run = play(Script { hold_lasts: 5m, relay_delay_ms: 70_000 })
+  expect run.outcome == :unsent(:expired) and run.was_relay_called and run.arrivals.is_empty()
+}
+
+test "whatever the timing, the outcome says whether the email arrived" (
+  hold_seconds: u8,
+  hold_delay_ms: u8,
+  relay_delay_ms: u16,
+) {
+  run = play(Script { hold_lasts: 2s * hold_seconds, hold_delay_ms, relay_delay_ms })
+  expect run.outcome is :sent | :unsent(:expired)
+  expect run.arrivals.size == if run.outcome is :sent { 1 } else { 0 }
+}
+
+test "an email that the relay refuses is reported as not sent" {
+  script = each(
+    Script { recipient_reply: each("550 5.1.1 no such user", "450 try later") },
+    Script { final_reply: "554 that looks like spam" },
+  )
+  expect play(script).outcome is :unsent(:not_sent(_))
+}
+
+test "an email that the relay doesn't confirm may have been sent, and isn't sent again" {
+  run = play(Script { final_reply: each(none, "nonsense") })
+  expect run.outcome is :unsent(:perhaps_sent(_)) and run.arrivals.size == 1
+}

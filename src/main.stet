@@ -1,28 +1,49 @@
 // roofquote measure JOB
+// roofquote send JOB --company FILE
+//
+// README.md lists the settings that say where the supplier and the mail relay are.
 import cli
 import io
 import json { Json }
+import settings
 import system
+import web
+import zone { Zone }
+import server/mail
+import ./company { Company }
+import ./issuer { Issuer, Unsent }
 import ./job { Job }
+import ./letter
+import ./quote
+import ./supplier { HoldFailure, Supplier }
 import ./takeoff
 
-// Works out a roofing quote.
+// Works out a roofing quote, and emails it under a price hold.
 data Options { command: Command }
 
 type Command =
-  | measure(job: cli.File)  // print the squares, bundles and rolls that a job needs
+  | measure(job: cli.File)            // print the squares, bundles and rolls that a job needs
+  | send(job: cli.File, SendOptions)  // place a price hold, and email the homeowner a quote
+
+data SendOptions {
+  company: cli.File,  // your name, address for replies and rate for labor
+}
 
 Options is cli.Cli { command as "COMMAND" }
+SendOptions is cli.Cli { company as "--company FILE" }
 
 // The ways that a run can fail.
-table Problem | exit_code: u8 {
-  bad_input   | 2
+table Problem    | exit_code: u8 {
+  no_valid_hold  | 1
+  bad_input      | 2
+  service_failed | 3
+  perhaps_sent   | 4
 }
 
 data Failure { problem: Problem, message: Text }
 
 fn too_large() -> Failure {
-  Failure { problem: :bad_input, message: "the job is too large" }
+  Failure { problem: :bad_input, message: "the job is too large to work out" }
 }
 
 // An unknown field is refused, since a misspelled "valleys" would leave the roofer short.
@@ -39,11 +60,88 @@ fn print_takeoff(job_file: cli.File) {
   Console.print(report.trim_end())
 }
 
+fn configured_relay() -> mail.Relay {
+  // The library would only print the email, and we'd report it as sent.
+  if settings.text("SMTP") is some(address) and address == "log" {
+    fail settings.invalid("SMTP", "must be a relay's HOST:PORT")
+  }
+
+  relay = if settings.bool("SMTP_TLS") else true {
+    mail.relay("SMTP")
+  } else {
+    mail.relay_plain("SMTP")
+  }
+
+  if not settings.has("SMTP_LOGIN") { return relay }
+
+  relay.with_login_from_env("SMTP_LOGIN") catch e { fail settings.invalid("SMTP_LOGIN", "{e}") }
+}
+
+fn configured_issuer(company: Company) -> Issuer {
+  api = web.from_env(url: "SUPPLIER_URL", bearer: "SUPPLIER_TOKEN")
+  local = zone.local(system.time_zone())
+  Issuer { company, supplier: Supplier(api), relay: configured_relay(), local }
+}
+
+fn not_sent(problem: Problem, why: Str) -> Failure {
+  Failure { problem, message: "the quote wasn't sent: {why}" }
+}
+
+fn explain_hold_failure(failure: HoldFailure) -> Failure {
+  match failure {
+    :refused(reason) => not_sent(:no_valid_hold, "the supplier refused a hold: {reason}")
+    :unconfirmed(reason) =>
+      not_sent(:service_failed, "the supplier didn't confirm a hold: {reason}")
+  }
+}
+
+fn explain_unsent(unsent: Unsent, local: Zone) -> Failure {
+  id = unsent.hold.id
+  match unsent.why {
+    :expired => not_sent(
+      :no_valid_hold,
+      "hold {id} has expired or is about to, on {letter.time_text(unsent.hold.expires_at, local)}",
+    )
+    :not_sent(reason) =>
+      not_sent(:service_failed, "hold {id} was placed, but the email failed: {reason}")
+    :perhaps_sent(reason) => Failure {
+      problem: :perhaps_sent,
+      message: "the quote for hold {id} may have been sent, so check before you send another: {reason}",
+    }
+  }
+}
+
+fn send_quote(job_file: cli.File, company_file: cli.File) {
+  // Every file and setting is checked first, so that a mistake in one doesn't waste a hold.
+  job = read_json<Job>(job_file)
+  company = read_json<Company>(company_file)
+  issuer = configured_issuer(company) catch e {
+    fail Failure { problem: :bad_input, message: "{e}" }
+  }
+
+  sent = issuer.issue(job) catch e {
+    fail match e {
+      takeoff.TooLarge(_) => too_large()
+      HoldFailure(failure) => explain_hold_failure(failure)
+      quote.NotHeld(missing) => not_sent(
+        :no_valid_hold,
+        "the supplier's hold doesn't give one price for {missing.item.quantity} of {missing.item.sku}",
+      )
+      Unsent(unsent) => explain_unsent(unsent, issuer.local)
+    }
+  }
+
+  expiry = letter.time_text(sent.hold.expires_at, issuer.local)
+  Console.print("Sent a quote for {letter.dollars(sent.total)} to {job.homeowner.email}.")
+  Console.print("Hold {sent.hold.id} expires on {expiry}.")
+}
+
 fn main() -> u8 {
   options = cli.read<Options>("roofquote") catch e { return cli.report(e) }
   {
     match options.command {
       :measure(job_file) => print_takeoff(job_file)
+      :send(job_file, send) => send_quote(job_file, send.company)
     }
   } catch failure {
     return io.report(

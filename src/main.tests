@@ -1,12 +1,54 @@
-// These tests run the real main on a simulated machine.
-import server/scenarios { CommandResult, run_command, write_file }
-import ./samples { job_json }
-
-with scenarios
-
-fn with_tool(scene: fn()) {
-  scenarios.run(main, autostart: false, files: [("job.json", job_json)], scene)
+// These tests run the real main on a simulated machine, with a fake supplier and mail relay. Each
+// test begins on Monday 2027-03-01 at 09:00 UTC.
+import json
+import server/scenarios {
+  Behavior, CommandResult, FakeResponse, PeerRequest, Peers, checkpoint, mail_relay_address,
+  peer_address, run_command, set_peer, set_peer_behavior, write_file,
 }
+import ./hold { Hold }
+import ./samples { company_json, job_json, sample_hold }
+
+// `holds` has each hold that was placed, by its idempotency key.
+shared type FakeSupplier { holds: Map<Text, Hold> = Map() }
+
+FakeSupplier is Peers {
+  fn respond(edit self, request: PeerRequest) -> FakeResponse {
+    if request.peer != "supplier" { return FakeResponse {} }
+    expect request.route == ["POST", "holds"]
+    expect request.header("authorization") == "Bearer placeholder-token"
+
+    key = request.header("idempotency-key") else return FakeResponse { status: 400 }
+    hold = Hold {
+      ..sample_hold(request.at + 24h * request.int_at("days")),
+      id: "H-{@holds.size + 1}",
+    }
+
+    FakeResponse { status: 201, body: json.encode(@holds.get_or_insert(key, hold)) }
+  }
+}
+
+with scenarios, Peers = FakeSupplier {}
+
+// Each of `changes` sets one environment variable, as "NAME=value".
+fn with_settings(changes: [Str], scene: fn()) {
+  usual: List<Text> = [
+    "SUPPLIER_URL={peer_address("supplier")}",
+    "SUPPLIER_TOKEN=placeholder-token",
+    "SMTP={mail_relay_address("smtp")}",
+    "TZ=CST6CDT,M3.2.0,M11.1.0",
+  ]
+  var variables = copy changes
+  for setting in usual {
+    if not changes.any(change => change.cut('=').0 == setting.cut('=').0) {
+      variables.push(setting)
+    }
+  }
+
+  files: [(Str, [u8])] = [("job.json", job_json), ("company.json", company_json)]
+  scenarios.run(main, autostart: false, settings: variables, files: files, scene)
+}
+
+fn with_tool(scene: fn()) { with_settings([], scene) }
 
 // ## Measuring
 
@@ -53,5 +95,98 @@ test "a missing job is refused" {
   with_tool(() => {
     expect run_command("measure x")
       == CommandResult { exit_code: 2, stderr: "roofquote: \"x\": no such file or folder\n" }
+  })
+}
+
+// ## Sending
+
+fn run_send() -> CommandResult { run_command("send job.json --company company.json") }
+
+test "send places a hold and emails the homeowner its prices and expiry" {
+  with_tool(() => {
+    since = checkpoint()
+    expect run_send() == CommandResult {
+      stdout: """
+        Sent a quote for $7,559.37 to zoe@home.example.
+        Hold H-1 expires on Friday, March 5, 2027 at 3:00 AM CST.
+
+        """,
+    }
+
+    [email] = since.outgoing_calls("MAIL") else panic("there's one email")
+    expect email.header("subject") == "Your roofing quote for 12 Cañada Road"
+    expect email.body.contains("Total: $7,559.37")
+    expect email.body.contains("expire on Friday, March 5, 2027 at 3:00 AM CST")
+
+    // The supplier learns nothing of the homeowner, and is the only one to get the token.
+    expect since.places_reached("Road") == [:mail("zoe@home.example")]
+    expect since.places_reached("placeholder-token") == [:peer("supplier")]
+  })
+}
+
+// Runs send, expects it to fail and send nothing, and returns its message.
+fn refusal(exit_code: Int) -> Text {
+  since = checkpoint()
+  run = run_send()
+  expect run.exit_code == exit_code and run.stdout == "" and since.outgoing_calls("MAIL").is_empty()
+  run.stderr
+}
+
+test "a hold that's refused, expired or short ends with 1" {
+  with_tool(() => {
+    set_peer_behavior("supplier", Behavior {
+      response: :status(422),
+      body: `{"reason":"sold out"}`,
+    })
+
+    expect refusal(1) == "roofquote: the quote wasn't sent: the supplier refused a hold: sold out\n"
+
+    now = Moment.from_ms(checkpoint().at)
+    set_peer_behavior("supplier", Behavior { body: json.encode(sample_hold(now)) })
+    expect refusal(1).contains("hold H-1042 has expired or is about to, on Monday, March 1")
+
+    short = Hold { ..sample_hold(now + 24h), items: [] }
+    set_peer_behavior("supplier", Behavior { body: json.encode(short) })
+    expect refusal(1).contains("doesn't give one price for 72 of ARCH-SLATE")
+  })
+}
+
+test "a supplier or a relay that's down ends with 3" {
+  with_tool(() => {
+    set_peer("smtp", :down)
+    expect refusal(3).contains("hold H-1 was placed, but the email failed")
+
+    set_peer("supplier", :down)
+    expect refusal(3).contains("the supplier didn't confirm a hold")
+  })
+}
+
+test "a relay that takes the email and hangs up ends with 4" {
+  with_tool(() => {
+    set_peer("smtp", :drop)
+    run = run_send()
+    expect run.exit_code == 4 and run.stderr.contains("the quote for hold H-1 may have been sent")
+  })
+}
+
+test "a bad setting is named, and no hold is placed" {
+  setting = each(
+    "SUPPLIER_URL=nowhere",
+    "SUPPLIER_TOKEN=",
+    "SMTP=",
+    "SMTP=log",
+    "SMTP_TLS=maybe",
+    "SMTP_LOGIN=ann:secret@another.example",
+    "TZ=Mars/Olympus",
+  )
+  with_settings([setting], () => {
+    expect refusal(2).contains(setting.cut('=').0) and Peers.holds.is_empty()
+  })
+}
+
+test "a mistake in the company's file is named, and no hold is placed" {
+  with_tool(() => {
+    write_file("company.json", company_json.replace("185.50", "-185.50"))
+    expect refusal(2).contains("labor_per_square") and Peers.holds.is_empty()
   })
 }

@@ -1,9 +1,10 @@
 // These tests run the real main on a simulated machine, with a fake supplier and mail relay. Each
 // test begins on Monday 2027-03-01 at 09:00 UTC.
 import json
+import tasks
 import server/scenarios {
-  Behavior, CommandResult, FakeResponse, PeerRequest, Peers, checkpoint, mail_relay_address,
-  peer_address, run_command, set_peer, set_peer_behavior, write_file,
+  Behavior, CommandResult, FakeResponse, OutgoingCall, PeerRequest, Peers, checkpoint,
+  mail_relay_address, peer_address, run_command, set_peer, set_peer_behavior, wait, write_file,
 }
 import ./hold { Hold }
 import ./samples { company_json, job_json, sample_hold }
@@ -188,5 +189,36 @@ test "a mistake in the company's file is named, and no hold is placed" {
   with_tool(() => {
     write_file("company.json", company_json.replace("185.50", "-185.50"))
     expect refusal(2).contains("labor_per_square") and Peers.holds.is_empty()
+  })
+}
+
+// ## Failures and races
+
+fn is_quote_for(email: OutgoingCall, hold: Hold) -> Bool {
+  email.body.contains("under hold {hold.id}.") and Moment.from_ms(email.at) < hold.expires_at
+}
+
+test "whatever fails, there's at most one email, under a live hold, and the exit code is honest" {
+  with_tool(() => {
+    since = checkpoint()
+    run = simulate(() => run_send())
+    wait(1m)  // This lets anything that's still on its way arrive.
+
+    emails = since.outgoing_calls("MAIL")
+    expect Peers.holds.size <= 1 and emails.size <= 1
+    expect emails.all(email => Peers.holds.any((_, hold) => is_quote_for(email, hold)))
+    if run.exit_code == 0 { expect emails.size == 1 }
+    if run.exit_code is 1 | 2 | 3 { expect emails.is_empty() }
+  })
+}
+
+test "two runs at once each quote their own hold" {
+  with_tool(() => {
+    since = checkpoint()
+    runs = simulate(only: [], () => tasks.map_index(2, _ => run_send()))
+    expect runs.all(run => run.exit_code == 0) and Peers.holds.size == 2
+
+    emails = since.outgoing_calls("MAIL")
+    expect Peers.holds.all((_, hold) => emails.count(email => is_quote_for(email, hold)) == 1)
   })
 }

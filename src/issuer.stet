@@ -37,6 +37,8 @@ fn send_while_held(relay: mail.Relay, take message: smtp.Mail, hold: Hold) fails
 
   var has_expired = false
   verdict = mail.try_send_smtp_if(relay, "", message, mail_options, confirm: () => {
+    claim if succeeds and result { last Clock.now returned now and now < hold.expires_at }
+
     has_expired = not is_still_held(hold)
     not has_expired
   })

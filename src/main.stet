@@ -18,6 +18,24 @@ import ./quote
 import ./supplier { HoldFailure, Supplier }
 import ./takeoff
 
+// The only email is the letter for a quote, and that quote has the hold that the supplier placed.
+claim before mail.try_send_smtp_if(_, _, message, _, _, _) {
+  last Supplier.place_hold returned hold
+    and last letter.compose(priced, _, _, _) returned composed
+    and priced.hold == hold
+    and identical(composed, message)
+}
+
+// An email is only begun if that hold has just been found to be live, and a run never begins two.
+claim before mail.try_send_smtp_if(_, _, _, _, _, _) {
+  last Supplier.place_hold returned hold
+    and last issuer.is_still_held(checked) returned true
+    and checked == hold
+    and mail.try_send_smtp_if never called
+}
+
+claim never uses network except [Supplier.place_hold, mail.try_send_smtp_if]
+
 // Works out a roofing quote, and emails it under a price hold.
 data Options { command: Command }
 

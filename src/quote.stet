@@ -8,6 +8,11 @@ import ./takeoff { TooLarge }
 pub data Order { shingles: Item, underlayment: Item }
 
 pub fn order_for(job: Job) -> Order {
+  claim if succeeds {
+    result.shingles.sku == job.shingles.sku
+      and result.shingles.quantity == job.planes.sum(plane => plane.bundles())
+  }
+
   needs = takeoff.measure(job)
   Order {
     shingles: Item { sku: job.shingles.sku, quantity: needs.bundles },

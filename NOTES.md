@@ -17,3 +17,16 @@
 4. No quote is emailed before a price hold has been placed for it.
 5. No quote is emailed at or after its hold's expiry, and each one states that expiry.
 6. I'm never told that a quote wasn't sent when it may have been, or that it was when it wasn't.
+
+## Other rules
+- Each plane is rounded up to whole bundles by itself, three to a square.
+- Underlayment and labor are for the squares of shingles, so they include waste and rounding.
+- A quote has no tax or markup, and materials are at the supplier's held prices.
+- A hold that lists a SKU twice isn't quoted, and a job's two SKUs have to differ.
+- The supplier's expiry counts, even if it isn't the days that were asked for. The email states it
+  to the minute, rounded down.
+- A call for a hold is tried up to three times, for 10 seconds each. An email is tried once.
+- Nothing is saved, so each `send` places a new hold and sends a new email. A hold that isn't quoted
+  is left to expire.
+- An unknown field in a job or a company's file is refused, so that a misspelling can't lower a quote.
+- Email addresses have to be ASCII. Names and street addresses can be in any script.

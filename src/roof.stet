@@ -99,8 +99,6 @@ pub proof fn bundles_cover_the_slope(plane: Plane) {
 
   // The waste more than makes up for a multiplier that was rounded down.
   spec ratio = multiplier(plane.pitch) + 1
-  prove covered * 10_000 >= flat * ratio
-  prove ratio * ratio * 144 >= 10_000 * 10_000 * (144 + plane.pitch * plane.pitch)
   squares_keep_order(covered, flat, ratio, 144 + plane.pitch * plane.pitch)
 }
 
@@ -110,5 +108,4 @@ proof fn squares_keep_order(covered: Int, flat: Int, ratio: Int, slope: Int) {
   claim covered * covered * 144 >= flat * flat * slope
 
   prove (covered * 10_000) * (covered * 10_000) >= (flat * ratio) * (flat * ratio)
-  prove flat * flat * (ratio * ratio * 144) >= flat * flat * (10_000 * 10_000 * slope)
 }

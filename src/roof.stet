@@ -64,7 +64,18 @@ pub table Complexity | waste_percent: Int {
   complex            | 20
 }
 
+// The waste in percent that NOTES.md gives. It's written out apart from the code, to check that.
+spec fn waste_due(plane: Plane) -> Int {
+  match (plane.valleys, plane.hips, plane.dormers) {
+    (false, false, false) => 10
+    (true, false, false) | (false, true, false) | (false, false, true) => 15
+    else => 20
+  }
+}
+
 pub fn Plane.complexity(self) -> Complexity {
+  claim result.waste_percent == waste_due(self)
+
   match [@valleys, @hips, @dormers].count(is_present => is_present) {
     0 => :simple
     1 => :moderate
@@ -76,8 +87,7 @@ pub fn Plane.complexity(self) -> Complexity {
 // in hundredths, the multiplier in ten-thousandths and the waste in percent.
 spec fn reaches_product(bundles: Int, plane: Plane) -> Bool {
   bundles * 100 * (100 * 10_000 * 100)
-    >= 3 * plane.plan_area.units * multiplier(plane.pitch)
-      * (100 + plane.complexity().waste_percent)
+    >= 3 * plane.plan_area.units * multiplier(plane.pitch) * (100 + waste_due(plane))
 }
 
 pub fn Plane.bundles(self) -> Int {
@@ -100,6 +110,14 @@ pub proof fn bundles_cover_the_slope(plane: Plane) {
   // The waste more than makes up for a multiplier that was rounded down.
   spec ratio = multiplier(plane.pitch) + 1
   squares_keep_order(covered, flat, ratio, 144 + plane.pitch * plane.pitch)
+}
+
+// Nor does it cost the crew bundles to note a feature, a steeper pitch or more area.
+pub proof fn a_harder_plane_never_gets_less(easier: Plane, harder: Plane) {
+  require easier.plan_area <= harder.plan_area and easier.pitch <= harder.pitch
+  require easier.valleys <= harder.valleys and easier.hips <= harder.hips
+  require easier.dormers <= harder.dormers
+  claim easier.bundles() <= harder.bundles()
 }
 
 proof fn squares_keep_order(covered: Int, flat: Int, ratio: Int, slope: Int) {

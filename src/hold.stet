@@ -18,6 +18,9 @@ pub spec fn Hold.promises(self, item: Item, price: Usd) -> Bool {
 // Returns none unless the hold lists the item just once, and holds enough of it.
 pub fn Hold.price_of(self, item: Item) -> Price? {
   claim if result is some(price) { @promises(item, price) }
+  claim (result is not none)
+    == (@items.count(held => held.sku == item.sku) == 1
+      and @items.any(held => held.sku == item.sku and held.quantity >= item.quantity))
 
   if @items.count(held => held.sku == item.sku) > 1 { return none }
   found = try @items.first_where(held => held.sku == item.sku)

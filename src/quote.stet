@@ -7,11 +7,21 @@ import ./takeoff { TooLarge }
 // What a job needs from the supplier: bundles of shingles, and rolls of underlayment.
 pub data Order { shingles: Item, underlayment: Item }
 
+// The job's own products: every plane's bundles, and the fewest rolls that cover as much.
+pub spec fn Order.is_for(self, job: Job) -> Bool {
+  bundles = @shingles.quantity
+  rolls = @underlayment.quantity
+  bundles_per_roll = job.underlayment.squares_per_roll * 3
+
+  @shingles.sku == job.shingles.sku
+    and @underlayment.sku == job.underlayment.sku
+    and bundles == job.planes.sum(plane => plane.bundles())
+    and (rolls - 1) * bundles_per_roll < bundles <= rolls * bundles_per_roll
+}
+
 pub fn order_for(job: Job) -> Order {
-  claim if succeeds {
-    result.shingles.sku == job.shingles.sku
-      and result.shingles.quantity == job.planes.sum(plane => plane.bundles())
-  }
+  claim if succeeds { result.is_for(job) }
+  claim fails == (job.planes.sum(plane => plane.bundles()) > Int.max_value())
 
   needs = takeoff.measure(job)
   Order {
@@ -34,6 +44,9 @@ pub type Quote {
   claim is_as_held(@shingles, @order.shingles, @hold)
   claim is_as_held(@underlayment, @order.underlayment, @hold)
 
+  // Labor is for the squares of shingles, to the nearest cent.
+  claim -1 <= 3 * @labor.amount.units - @labor.unit_price.units * @order.shingles.quantity <= 1
+
 spec fn is_as_held(line: LineItem, item: Item, hold: Hold) -> Bool {
   hold.promises(item, line.unit_price)
     and line.amount.units == line.unit_price.units * item.quantity
@@ -55,10 +68,15 @@ fn labor_line(bundles: Int, per_square: Price) -> LineItem {
 
 pub fn price(order: Order, hold: Hold, labor_per_square: Price) -> Quote {
   claim if succeeds { result.order == order and result.hold == hold }
+  claim if succeeds { result.labor.unit_price == labor_per_square }
 
-  // Labor is for the squares of shingles, to the nearest cent.
-  claim if succeeds {
-    -1 <= 3 * result.labor.amount.units - labor_per_square.units * order.shingles.quantity <= 1
+  // It's refused only if the hold doesn't cover the order, or if the total is too large to count.
+  claim fails == match (hold.price_of(order.shingles), hold.price_of(order.underlayment)) {
+    (some(per_bundle), some(per_roll)) => per_bundle.units * order.shingles.quantity
+        + per_roll.units * order.underlayment.quantity
+        + (labor_per_square.units * order.shingles.quantity + 1) / 3
+      > Int.max_value()
+    else => true
   }
 
   shingles = material_line(order.shingles, hold)

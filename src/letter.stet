@@ -53,7 +53,21 @@ fn body(quote: Quote, job: Job, sender: Contact, local: Zone) -> Text {
     """
 }
 
+spec fn is_mailbox_of(mailbox: smtp.Mailbox, contact: Contact) -> Bool {
+  mailbox.name == contact.name and mailbox.address.as_str() == contact.email
+}
+
 pub fn compose(quote: Quote, job: Job, sender: Contact, local: Zone) -> smtp.Mail {
+  // It goes from the sender to the homeowner, and to nobody else.
+  claim is_mailbox_of(result.sender, sender) and result.reply_to.is_empty()
+  claim result.to.size == 1 and is_mailbox_of(result.to[0], job.homeowner)
+  claim result.cc.is_empty() and result.bcc.is_empty()
+
+  // It states the quote's total and its hold's expiry, and has no other version to show instead.
+  claim result.text.contains("Total: {dollars(quote.total)}\n")
+  claim result.text.contains("expire on {time_text(quote.hold.expires_at, local)}.\n")
+  claim result.html is none
+
   smtp.Mail {
     sender: mailbox(sender),
     to: [mailbox(job.homeowner)],

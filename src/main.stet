@@ -26,6 +26,28 @@ claim before mail.try_send_smtp_if(_, _, message, _, _, _) {
     and identical(composed, message)
 }
 
+// That quote is for the job and the company that `send` was given, and so is the letter.
+claim before mail.try_send_smtp_if(_, _, _, _, _, _) {
+  last cli.read<Options>(_, _, _, _, _) returned options
+    and options.command is :send(job_file, send)
+    and last read_json<Job>(job_file) returned job
+    and last read_json<Company>(send.company) returned company
+    and last letter.compose(priced, addressed, sender, _) returned _
+    and priced.order.is_for(job)
+    and priced.labor.unit_price == company.labor_per_square
+    and addressed == job
+    and sender == company.sender
+}
+
+// The supplier is asked to hold just what that job needs, for the company's number of days.
+claim before Supplier.place_hold(_, order, days) {
+  last read_json<Job>(_) returned job
+    and last read_json<Company>(_) returned company
+    and order.is_for(job)
+    and days == company.hold_days
+    and Supplier.place_hold never called
+}
+
 // An email is only begun if that hold has just been found to be live, and a run never begins two.
 claim before mail.try_send_smtp_if(_, _, _, _, _, _) {
   last Supplier.place_hold returned hold

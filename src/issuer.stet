@@ -21,7 +21,7 @@ pub type SendFailure = expired | not_sent(reason: Text) | perhaps_sent(reason: T
 // A quote whose hold was placed, but which may not have gone out.
 pub data Unsent { hold: Hold, why: SendFailure }
 
-// A write has to give up well inside the hold's sending margin.
+// A claim in main.stet keeps the stall timeout well inside the hold's sending margin.
 const mail_options = mail.Options { command_timeout: 2m, stall_timeout: 30s }
 
 fn is_still_held(hold: Hold) -> Bool {
@@ -38,6 +38,11 @@ fn send_while_held(relay: mail.Relay, take message: smtp.Mail, hold: Hold) fails
   var has_expired = false
   verdict = mail.try_send_smtp_if(relay, "", message, mail_options, confirm: () => {
     claim if succeeds and result { last Clock.now returned now and now < hold.expires_at }
+
+    // The last line only goes if the hold would outlast that line's stalling twice over.
+    claim if succeeds and result {
+      last Clock.now returned now and hold.expires_at - now > mail_options.stall_timeout * 2
+    }
 
     has_expired = not is_still_held(hold)
     not has_expired

@@ -18,7 +18,8 @@ data Script {
   hold_status: Int = 201,
   hold_lasts: Duration = 96h,
   hold_delay_ms: Int = 5,
-  relay_delay_ms: Int = 5,  // before each of its replies
+  relay_delay_ms: Int = 5,           // before each of its replies
+  last_line_steps: List<Step> = [],  // what it does when it has all but the email's last line
   recipient_reply: Text = "250 ok",
   final_reply: Text? = "250 queued",  // With none, the relay hangs up.
 }
@@ -34,6 +35,7 @@ fn FakeRelay.reply(self, line: Str) -> List<Step> { [send(@script.relay_delay_ms
 
 fn FakeRelay.hear(edit self, edit received: List<u8>) -> List<Step> {
   if @is_in_body {
+    if received.ends_with("\r\nRidgeline Roofing\r\n") { return @script.last_line_steps }
     if test_peers.read_until(edit received, "\r\n.\r\n") is none { return [] }
     @is_in_body = false
     @arrivals.push(Clock.now())
@@ -102,7 +104,10 @@ fn play(script: Script) -> Run {
     }
   }
 
-  expect Net.write.calls.count(call => completes_email(call.args.bytes)) == relay.arrivals.size
+  // Each last line reaches the relay in time, unless its write stalled and was given up.
+  last_lines = Net.write.calls.filter(call => completes_email(call.args.bytes))
+  expect last_lines.size <= 1
+  expect last_lines.count(call => call.result is not some(:timed_out)) == relay.arrivals.size
   expect relay.arrivals.all(arrival => arrival < expires_at)
 
   outcome = played.result else panic("the run never ended")
@@ -131,6 +136,27 @@ test "a hold with just over a minute left is quoted" {
 test "a hold that runs out while the relay is slow stops the email" {
   run = play(Script { hold_lasts: 5m, relay_delay_ms: 70_000 })
   expect run.outcome == :unsent(:expired) and run.was_relay_called and run.arrivals.is_empty()
+}
+
+// The hold has little more than a minute left, and the relay stops reading just before the email's
+// last line. The network has no room for that line, so its write has to wait.
+fn stall_last_line(pause_ms: Int) -> Run {
+  fake_net.Network.set_faults(fake_net.Faults { ..fake_net.no_faults, buffer_bytes: 1 })
+  last_line_steps: List<Step> = [
+    Step { action: :limit_reads(0, 1) },
+    Step { after_ms: pause_ms, action: :limit_reads(100, 1) },
+  ]
+  play(Script { hold_lasts: 65s, last_line_steps })
+}
+
+test "a last line that stalls briefly still goes" {
+  run = stall_last_line(20_000)
+  expect run.outcome == :sent and run.arrivals.size == 1
+}
+
+test "a last line that stalls for long is given up before the hold expires" {
+  run = stall_last_line(each(35_000, 70_000))
+  expect run.outcome is :unsent(:perhaps_sent(_)) and run.arrivals.is_empty()
 }
 
 test "whatever the timing, the outcome says whether the email arrived" (

@@ -56,6 +56,10 @@ claim before mail.try_send_smtp_if(_, _, _, _, _, _) {
     and mail.try_send_smtp_if never called
 }
 
+// A write that stalls is given up within half of the minute that a hold must have left, so the
+// email's last line can't wait out the hold. The other half is for the journey and the clocks.
+claim before mail.try_send_smtp_if(_, _, _, options, _, _) { options.stall_timeout <= 30s }
+
 claim never uses network except [Supplier.place_hold, mail.try_send_smtp_if]
 
 // Works out a roofing quote, and emails it under a price hold.

@@ -48,14 +48,13 @@ fn send_while_held(relay: mail.Relay, take message: smtp.Mail, hold: Hold) fails
     not has_expired
   })
 
-  if has_expired { fail SendFailure.expired }
-
   match verdict {
     :done(_) => {}
     :outcome_unknown(e) => fail SendFailure.perhaps_sent(e.operator_message())
     :give_up(e, _) | :retry(e) | :busy(e) => {
-      if e.had_no_effect() { fail SendFailure.not_sent(e.operator_message()) }
-      fail SendFailure.perhaps_sent(e.operator_message())
+      if not e.had_no_effect() { fail SendFailure.perhaps_sent(e.operator_message()) }
+      if has_expired { fail SendFailure.expired }
+      fail SendFailure.not_sent(e.operator_message())
     }
   }
 }

@@ -21,6 +21,7 @@ data Script {
   relay_delay_ms: Int = 5,           // before each of its replies
   last_line_steps: List<Step> = [],  // what it does when it has all but the email's last line
   recipient_reply: Text = "250 ok",
+  final_delay_ms: Int = 0,            // before its final reply, on top of the usual delay
   final_reply: Text? = "250 queued",  // With none, the relay hangs up.
 }
 
@@ -39,7 +40,8 @@ fn FakeRelay.hear(edit self, edit received: List<u8>) -> List<Step> {
     if test_peers.read_until(edit received, "\r\n.\r\n") is none { return [] }
     @is_in_body = false
     @arrivals.push(Clock.now())
-    return @reply(@script.final_reply else return [Step { action: :close }])
+    line = @script.final_reply else return [Step { action: :close }]
+    return [send(@script.relay_delay_ms + @script.final_delay_ms, "{line}\r\n")]
   }
 
   command = test_peers.read_line(edit received) else return []
@@ -172,12 +174,19 @@ test "whatever the timing, the outcome says whether the email arrived" (
 test "an email that the relay refuses is reported as not sent" {
   script = each(
     Script { recipient_reply: each("550 5.1.1 no such user", "450 try later") },
-    Script { final_reply: "554 that looks like spam" },
+    Script { final_reply: each("554 that looks like spam", "451 try later") },
   )
   expect play(script).outcome is :unsent(:not_sent(_))
 }
 
 test "an email that the relay doesn't confirm may have been sent, and isn't sent again" {
-  run = play(Script { final_reply: each(none, "nonsense") })
+  run = play(
+    each(Script { final_reply: each(none, "nonsense") }, Script { final_delay_ms: 601_000 })
+  )
   expect run.outcome is :unsent(:perhaps_sent(_)) and run.arrivals.size == 1
+}
+
+test "an email that went in time is reported as sent, even if it's confirmed after the expiry" {
+  run = play(Script { hold_lasts: 2m, final_delay_ms: 180_000 })
+  expect run.outcome == :sent and run.arrivals.size == 1
 }

@@ -180,7 +180,25 @@ fn send_quote(job_file: cli.File, company_file: cli.File) {
   Console.print("Hold {sent.hold.id} expires on {expiry}.")
 }
 
+spec fn was_accepted() -> Bool { last mail.try_send_smtp_if returned :done(_) }
+
+spec fn may_have_gone() -> Bool {
+  any mail.try_send_smtp_if returned verdict {
+    match verdict {
+      :done(_) | :outcome_unknown(_) => true
+      :give_up(e, _) | :retry(e) | :busy(e) => not e.had_no_effect()
+    }
+  }
+}
+
 fn main() -> u8 {
+  // `send` ends with 0 just if the relay accepted the email. It ends with 4 just if the email may
+  // have gone otherwise, so every other code means that it didn't.
+  claim if last cli.read<Options>(_, _, _, _, _) returned options
+      and options.command is :send(_, _) {
+    (result == 0) == was_accepted() and (result == 4) == (may_have_gone() and not was_accepted())
+  }
+
   options = cli.read<Options>("roofquote") catch e { return cli.report(e) }
   {
     match options.command {

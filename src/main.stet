@@ -105,6 +105,13 @@ fn print_takeoff(job_file: cli.File) {
 }
 
 fn configured_relay() -> mail.Relay {
+  // TLS is required unless SMTP_TLS turns it off.
+  claim if succeeds {
+    mail.relay called or last settings.bool("SMTP_TLS") returned some(false)
+  }
+
+  claim before mail.relay_plain(_) { last settings.bool("SMTP_TLS") returned some(false) }
+
   // The library would only print the email, and we'd report it as sent.
   if settings.text("SMTP") is some(address) and address == "log" {
     fail settings.invalid("SMTP", "must be a relay's HOST:PORT")

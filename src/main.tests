@@ -125,6 +125,13 @@ test "send places a hold and emails the homeowner its prices and expiry" {
   })
 }
 
+test "prices are held for three days unless the company says otherwise" {
+  with_tool(() => {
+    write_file("company.json", company_json.replace(",\n  \"hold_days\": 4", ""))
+    expect run_send().stdout.contains("expires on Thursday, March 4, 2027 at 3:00 AM CST")
+  })
+}
+
 // Runs send, expects it to fail and send nothing, and returns its message.
 fn refusal(exit_code: Int) -> Text {
   since = checkpoint()
@@ -186,9 +193,21 @@ test "a bad setting is named, and no hold is placed" {
 }
 
 test "a mistake in the company's file is named, and no hold is placed" {
+  (right, wrong, named) = each(
+    ("185.50", "-185.50", "labor_per_square"),
+    (`"hold_days": 4`, `"hold_days": 0`, "hold_days"),
+    ("hold_days", "hold_day", "hold_day isn't allowed"),
+  )
   with_tool(() => {
-    write_file("company.json", company_json.replace("185.50", "-185.50"))
-    expect refusal(2).contains("labor_per_square") and Peers.holds.is_empty()
+    write_file("company.json", company_json.replace(right, wrong))
+    expect refusal(2).contains(named) and Peers.holds.is_empty()
+  })
+}
+
+test "a quote that's too large to count isn't sent" {
+  with_tool(() => {
+    write_file("company.json", company_json.replace("185.50", "90000000000000000"))
+    expect refusal(2) == "roofquote: the job is too large to work out\n"
   })
 }
 

@@ -26,9 +26,11 @@ sample = json.loads((example / "job.json").read_text(encoding="utf-8"))
 
 
 def send(job, **changes):
+    """Runs send with these changes to the settings, where None leaves one unset."""
     pathlib.Path("job.json").write_text(json.dumps(job))
     command = [os.environ["PROGRAM"], "send", "job.json", "--company", example / "company.json"]
-    return subprocess.run(command, env={**settings, **changes}, capture_output=True, text=True)
+    env = {name: value for name, value in {**settings, **changes}.items() if value is not None}
+    return subprocess.run(command, env=env, capture_output=True, text=True)
 
 
 def bundles_for(plane):
@@ -67,6 +69,12 @@ run = send({**sample, "shingles": {"sku": "THATCH"}})
 assert run.returncode == 1 and "we don't stock that" in run.stderr, run
 
 # The stand-in has no TLS, which is required unless it's turned off.
-run = send(sample, SMTP_TLS="on")
-assert run.returncode == 3, run
-assert stand_ins.inbox.empty()
+for tls in [None, "", "on"]:
+    run = send(sample, SMTP_TLS=tls)
+    assert run.returncode == 3 and "STARTTLS" in run.stderr, run
+    assert stand_ins.inbox.empty()
+
+# It can't be turned off for another machine, or with a login.
+for changes in [{"SMTP": "relay.example:25"}, {"SMTP_LOGIN": "ann:placeholder@127.0.0.1"}]:
+    run = send(sample, **changes)
+    assert run.returncode == 2 and "without TLS" in run.stderr, run

@@ -8,9 +8,25 @@ import ./takeoff
 
 pub fn dollars(amount: Usd) -> Text { "${amount.text().with_commas()}" }
 
+// Says whether the local time, with its zone's name, could be taken for another moment.
+fn would_mislead(moment: Moment, local: Zone) -> Bool {
+  // TZ=UTC-5 gives the name UTC to a time that's five hours ahead of UTC.
+  offset = local.offset_at(moment)
+  if offset.seconds != 0 and offset.name.upper_ascii() is "UTC" | "GMT" { return true }
+
+  // When the clocks go back, only the name tells an hour from its repeat.
+  local.to_moment(local.to_local(moment)) is :ambiguous(first, second)
+    and local.offset_at(first).name == local.offset_at(second).name
+}
+
 // The seconds are dropped, so the time that's stated is never later than the real one.
 pub fn time_text(moment: Moment, local: Zone) -> Text {
-  local.format("%A, %B %-d, %Y at %-I:%M %p %Z", moment)
+  pattern = "%A, %B %-d, %Y at %-I:%M %p %Z"
+  if would_mislead(moment, local) {
+    zone.format(pattern, moment)
+  } else {
+    local.format(pattern, moment)
+  }
 }
 
 fn mailbox(contact: Contact) -> smtp.Mailbox {

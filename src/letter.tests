@@ -60,3 +60,86 @@ test "any name and address that a job can have make a valid email" (name: Line, 
   homeowner = Contact { name, email: "zoe@home.example" }
   expect written(letter_for(Job { ..sample_job(), homeowner, address })).is_ascii()
 }
+
+// ## The expiry
+
+// Each is a value that TZ could have.
+table Place        | rule: Str {
+  chicago          | "CST6CDT,M3.2.0,M11.1.0"
+  dublin           | "IST-1GMT0,M10.5.0,M3.5.0/1"
+  half_hour_change | "<+1030>-10:30<+11>-11,M10.1.0,M4.1.0"
+  midnight_change  | "CST5CDT,M3.2.0/0,M11.1.0/1"
+  one_name         | "EST-10EST,M10.1.0,M4.1.0/3"  // Sydney's rule was written like this until 2014.
+  ahead_named_utc  | "UTC-5"  // This is five hours ahead of UTC, though it looks to be behind.
+  behind_named_gmt | "GMT+6"
+  date_line        | "<+14>-14"
+}
+
+fn Place.zone(self) -> Zone { zone.parse_posix(@rule) else panic("that's a zone") }
+
+fn moment(text: Str) -> Moment { time.parse(text) else panic("that's a time") }
+
+// Every moment that a homeowner in that zone could take the text to mean.
+fn readings(text: Str, local: Zone) -> List<Moment> {
+  (clock, some(name)) = text.cut_last(' ') else panic("it ends with a zone's name")
+  as_utc = zone.parse("%A, %B %-d, %Y at %-I:%M %p %Z", "{clock} UTC")?.moment()
+    else panic("it begins with a date and a time")
+  if name is "UTC" | "GMT" { return [as_utc] }
+
+  var found = List<Moment>()
+  for half_hours in -24..=28 {
+    candidate = as_utc - 30m * half_hours
+    offset = local.offset_at(candidate)
+    if offset.name == name and offset.seconds == 1800 * half_hours { found.push(candidate) }
+  }
+
+  found
+}
+
+// The text has one meaning, which is never later than the expiry, nor a whole minute earlier.
+fn check_stated(expiry: Moment, local: Zone) {
+  text = time_text(expiry, local)
+  meanings = readings(text, local)
+  expect meanings.size == 1 and expiry - 1m < meanings[0] <= expiry
+}
+
+type ExpiryMs = Int where 0 <= it < 253_402_300_800_000  // from 1970 to the end of 9999
+
+test "the stated expiry is never later than the real one" (place: Place, ms: ExpiryMs) {
+  check_stated(Moment.from_ms(ms), place.zone())
+}
+
+test "nor is it in the hours around a change of the clocks" {
+  local = each(Place.all).zone()
+  var change = moment("2027-01-01T00:00:00Z")
+  for _ in 0..4 {
+    change = local.next_change(change) else change + 2400h
+    for step in -12..=12 {
+      check_stated(change + 10m * step, local)
+      check_stated(change + 10m * step - 1ms, local)
+    }
+  }
+}
+
+test "nor on the last day that a date can be written for" {
+  check_stated(moment("9999-12-31T00:00:30Z") + 1h * each(0..24), each(Place.all).zone())
+}
+
+test "the hour that comes twice is told apart by the zone's name" {
+  chicago = Place.chicago.zone()
+  expect time_text(moment("2027-11-07T06:30:00Z"), chicago)
+    == "Sunday, November 7, 2027 at 1:30 AM CDT"
+  expect time_text(moment("2027-11-07T07:30:00Z"), chicago)
+    == "Sunday, November 7, 2027 at 1:30 AM CST"
+}
+
+test "a local time that would mislead is stated in UTC" {
+  expect time_text(moment("2027-11-07T06:30:00Z"), Place.ahead_named_utc.zone())
+    == "Sunday, November 7, 2027 at 6:30 AM UTC"
+
+  // At 16:00 UTC, 3:00 AM EST becomes 2:00 AM EST.
+  sydney = Place.one_name.zone()
+  expect time_text(moment("2027-04-03T14:59:00Z"), sydney) == "Sunday, April 4, 2027 at 1:59 AM EST"
+  expect time_text(moment("2027-04-03T15:30:00Z"), sydney)
+    == "Saturday, April 3, 2027 at 3:30 PM UTC"
+}

@@ -125,6 +125,20 @@ test "send places a hold and emails the homeowner its prices and expiry" {
   })
 }
 
+test "a hold that spans a change of the clocks is stated by the clocks on its last day" {
+  // Each hold is placed at 09:00 UTC, two days before the change, and lasts for 96 hours.
+  (days_to_wait, expiry) = each(
+    (11, "Tuesday, March 16, 2027 at 4:00 AM CDT"),
+    (249, "Tuesday, November 9, 2027 at 3:00 AM CST"),
+  )
+  with_tool(() => {
+    wait(24h * days_to_wait)
+    since = checkpoint()
+    expect run_send().stdout.contains("expires on {expiry}.")
+    expect since.outgoing_calls("MAIL")[0].body.contains("expire on {expiry}.")
+  })
+}
+
 test "prices are held for three days unless the company says otherwise" {
   with_tool(() => {
     write_file("company.json", company_json.replace(",\n  \"hold_days\": 4", ""))

@@ -61,6 +61,30 @@ test "a supplier that never answers is tried three times" {
   expect ask([[], [], []]).outcome is :failed(:unconfirmed(_))
 }
 
+// Returns the expiry that's read from a hold which gives it like this.
+fn expiry_read_from(written: Str) -> Moment? {
+  body = `{"id":"H-1","expires_at":` + written + `,"items":[]}`
+  :held(hold) = ask([response_steps(5, 201, body)]).outcome else return none
+  hold.expires_at
+}
+
+test "an expiry is read with its offset, and isn't rounded up" {
+  expect expiry_read_from(
+    each(`"2027-03-05T09:00:00Z"`, `"2027-03-05T03:00:00-06:00"`, `"2027-03-05T14:30:00+05:30"`)
+  ) == friday
+  expect expiry_read_from(`"2027-03-05T08:59:59.999999999Z"`) == friday - 1us
+}
+
+test "an expiry that could mean two times isn't guessed at" {
+  written = each(
+    `"2027-03-05T09:00:00"`,
+    `"2027-03-05"`,
+    "1804237200",
+    `"2027-03-05T09:00:00Z","expires_at":"2028-03-05T09:00:00Z"`,
+  )
+  expect expiry_read_from(written) is none
+}
+
 test "only a 200 or a 201 with a whole hold counts as one" {
   good = json.encode(sample_hold(friday))
   reply = each(

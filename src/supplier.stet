@@ -20,6 +20,13 @@ data Refusal is Json { reason: Line }
 
 // Every attempt has the same idempotency key, so a lost reply doesn't lead to a second hold.
 pub fn Supplier.place_hold(self, order: Order, days: Positive) -> Hold {
+  // A hold is only ever what the supplier's server sent as it granted one.
+  claim if succeeds {
+    last web.Client.send returned :response(reply)
+      and reply.status is 200 | 201
+      and reply.parse_json<Hold>() == result
+  }
+
   key = "{uuid.v4(Random.bytes(16))}"
   body = json.encode(HoldRequest { items: [order.shingles, order.underlayment], days })
   call = web.Request { method: "POST", headers: [("idempotency-key", key)], body: :json(body) }

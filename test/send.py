@@ -1,6 +1,7 @@
 #!/usr/bin/env python3
 # Sends quotes with the built program, $PROGRAM, over real sockets. Python's own parser reads each
 # email, and its figures are compared with ones that are worked out here from the spec.
+import datetime
 import json
 import math
 import os
@@ -8,6 +9,7 @@ import pathlib
 import random
 import subprocess
 import sys
+import zoneinfo
 from fractions import Fraction
 
 example = pathlib.Path(__file__).resolve().parent.parent / "example"
@@ -40,16 +42,29 @@ def bundles_for(plane):
     return math.ceil(Fraction(str(plane["plan_area"])) * multiplier * (1 + waste) / Fraction(100, 3))
 
 
+def dollars(cents):
+    return f"${cents // 100:,}.{cents % 100:02}"
+
+
 def check_quote(job):
     run = send(job)
     assert run.returncode == 0, run.stderr
     mail = stand_ins.inbox.get_nowait()
-    assert mail["to"].addresses[0].display_name == job["homeowner"]["name"], mail["to"]
+    [to] = mail["to"].addresses
+    assert {"name": to.display_name, "email": to.addr_spec} == job["homeowner"], to
+    assert mail["from"] == "Ridgeline Roofing <quotes@ridgeline.example>", mail["from"]
     assert mail["subject"] == f"Your roofing quote for {job['address']}", mail["subject"]
 
     bundles = sum(bundles_for(plane) for plane in job["planes"])
-    cents = bundles * 3845 + math.ceil(Fraction(bundles, 30)) * 11299 + round(Fraction(bundles * 18550, 3))
-    assert f"Total: ${cents // 100:,}.{cents % 100:02}" in mail.get_content(), mail.get_content()
+    rolls = math.ceil(Fraction(bundles, 3 * job["underlayment"]["squares_per_roll"]))
+    amounts = [bundles * 3845, rolls * 11299, round(Fraction(bundles * 18550, 3))]
+    text = mail.get_content()
+    assert f"(ARCH-SLATE): {bundles:,} bundle" in text and f"(SYN-10): {rolls:,} roll" in text, text
+
+    # The amounts that the homeowner sees add up to the total that they see.
+    shown = [line.split(" = ")[1] for line in text.splitlines() if " = " in line]
+    assert shown == [dollars(amount) for amount in amounts], text
+    assert f"Total: {dollars(sum(amounts))}" in text.splitlines(), text
 
 
 def random_plane(rng):
@@ -63,7 +78,9 @@ check_quote(sample)
 rng = random.Random(1)
 for size in [1, 2, 7, 100_000]:
     homeowner = {"name": 'Lee, "Sam" <eve@else.example>', "email": "sam@home.example"}
-    check_quote({**sample, "homeowner": homeowner, "planes": [random_plane(rng) for _ in range(size)]})
+    underlayment = {"sku": "SYN-10", "squares_per_roll": rng.choice([2, 4, 10])}
+    planes = [random_plane(rng) for _ in range(size)]
+    check_quote({**sample, "homeowner": homeowner, "underlayment": underlayment, "planes": planes})
 
 run = send({**sample, "shingles": {"sku": "THATCH"}})
 assert run.returncode == 1 and "we don't stock that" in run.stderr, run
@@ -78,3 +95,32 @@ for tls in [None, "", "on"]:
 for changes in [{"SMTP": "relay.example:25"}, {"SMTP_LOGIN": "ann:placeholder@127.0.0.1"}]:
     run = send(sample, **changes)
     assert run.returncode == 2 and "without TLS" in run.stderr, run
+
+
+class ChosenExpiry(stand_ins.Supplier):
+    expiry = None
+
+    def reply(self, status, value):
+        super().reply(status, {**value, "expires_at": self.expiry.isoformat()})
+
+
+def times_around_changes(zone):
+    """Gives the last second of each half hour around a coming year's changes of the clocks."""
+    hour = datetime.timedelta(hours=1)
+    start = datetime.datetime(datetime.date.today().year + 2, 1, 1, tzinfo=datetime.timezone.utc)
+    for at in (start + hour * n for n in range(365 * 24)):
+        if at.astimezone(zone).utcoffset() != (at - hour).astimezone(zone).utcoffset():
+            yield from (at + hour * n / 2 - datetime.timedelta(seconds=1) for n in range(-2, 3))
+
+
+# The email states the expiry as Python reads it from the machine's own zone files.
+chosen_url = f"http://127.0.0.1:{stand_ins.start(ChosenExpiry)}"
+for name in ["America/Chicago", "America/Santiago", "Europe/Dublin", "Australia/Lord_Howe"]:
+    zone = zoneinfo.ZoneInfo(name)
+    for expiry in times_around_changes(zone):
+        ChosenExpiry.expiry = expiry
+        run = send(sample, SUPPLIER_URL=chosen_url, TZ=name)
+        assert run.returncode == 0, run
+        text = stand_ins.inbox.get_nowait().get_content()
+        assert f"expire on {expiry.astimezone(zone):%A, %B %-d, %Y at %-I:%M %p %Z}." in text, text
+assert ChosenExpiry.expiry is not None

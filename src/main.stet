@@ -60,6 +60,11 @@ claim before mail.try_send_smtp_if(_, _, _, _, _, _) {
 // email's last line can't wait out the hold. The other half is for the journey and the clocks.
 claim before mail.try_send_smtp_if(_, _, _, options, _, _) { options.stall_timeout <= 30s }
 
+// TLS is required unless SMTP_TLS turns it off, and there's no other way to get a relay.
+claim before mail.relay_plain(_) { last settings.bool("SMTP_TLS") returned some(false) }
+claim never uses mail.any_relay except [mail.relay, mail.relay_plain]
+claim never uses mail.log_relay except [mail.relay, mail.relay_plain]
+
 claim never uses network except [Supplier.place_hold, mail.try_send_smtp_if]
 
 // Works out a roofing quote, and emails it under a price hold.
@@ -105,13 +110,6 @@ fn print_takeoff(job_file: cli.File) {
 }
 
 fn configured_relay() -> mail.Relay {
-  // TLS is required unless SMTP_TLS turns it off.
-  claim if succeeds {
-    mail.relay called or last settings.bool("SMTP_TLS") returned some(false)
-  }
-
-  claim before mail.relay_plain(_) { last settings.bool("SMTP_TLS") returned some(false) }
-
   // The library would only print the email, and we'd report it as sent.
   if settings.text("SMTP") is some(address) and address == "log" {
     fail settings.invalid("SMTP", "must be a relay's HOST:PORT")

@@ -7,15 +7,18 @@
   length over its run, to the nearest ten-thousandth, for whole pitches from 0 to 24 in 12. Waste is
   10% for a plain plane, 15% with one of valleys, hips and dormers, and 20% with two or three.
 - **When is an email "sent"?** It's taken to be when the mail relay gets the message's last line.
-  How long the relay then takes to deliver it is out of the tool's hands.
+  How long the relay then takes to deliver it is out of the tool's hands. So is a line that the system
+  has taken: if the network then stalls for longer than the hold has left, which is over a minute, the
+  relay can get it after the expiry. Is a minute enough?
 
 ## Rules that must always hold
 1. I never run short of shingles. A plane's bundles are its plan area, times its pitch multiplier,
    times one plus its waste, rounded up to a third of a square, and never less than that product.
 2. The quote's total is the exact sum of its line items, in cents.
-3. The homeowner is quoted the prices that the supplier holds, for all that the roof needs.
+3. The homeowner is quoted the prices that the supplier holds, for all that their roof needs, and
+   labor at my rate. The quote goes to nobody else.
 4. No quote is emailed before a price hold has been placed for it.
-5. No quote is emailed at or after its hold's expiry, and each one states that expiry.
+5. No quote is emailed at or after its hold's expiry, and each one states that expiry, never a later one.
 6. I'm never told that a quote wasn't sent when it may have been, or that it was when it wasn't.
 
 ## Other rules
@@ -25,6 +28,10 @@
 - A hold that lists a SKU twice isn't quoted, and a job's two SKUs have to differ.
 - The supplier's expiry counts, even if it isn't the days that were asked for. The email states it
   to the minute, rounded down.
+- The expiry is stated in UTC if the local time could be taken for another: when `TZ` calls some other
+  offset UTC or GMT, as `UTC-5` does, or when the hour comes twice under one name.
+- An expiry with no offset from UTC isn't guessed at, and its hold isn't quoted.
+- `SMTP_TLS=off` is refused for a relay on another machine, and with a login.
 - A call for a hold is tried up to three times, for 10 seconds each. An email is tried once.
 - Nothing is saved, so each `send` places a new hold and sends a new email. A hold that isn't quoted
   is left to expire.

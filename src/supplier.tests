@@ -43,6 +43,11 @@ test "a hold is asked for the job's bundles and rolls" {
   )
 }
 
+test "a hold can be granted with a 200 too" {
+  reply = response_steps(5, 200, json.encode(sample_hold(friday)))
+  expect ask([reply]).outcome == :held(sample_hold(friday))
+}
+
 test "a refusal is final, and has the supplier's reason" {
   expect ask([response_steps(5, 422, `{"reason":"out of stock"}`)]).outcome
     == :failed(:refused("out of stock"))

@@ -19,6 +19,7 @@ data Script {
   hold_lasts: Duration = 96h,
   hold_delay_ms: Int = 5,
   relay_delay_ms: Int = 5,           // before each of its replies
+  read_pause_ms: Int = 0,            // after it asks for the email, and before it reads any of it
   last_line_steps: List<Step> = [],  // what it does when it has all but the email's last line
   recipient_reply: Text = "250 ok",
   final_delay_ms: Int = 0,            // before its final reply, on top of the usual delay
@@ -47,8 +48,16 @@ fn FakeRelay.hear(edit self, edit received: List<u8>) -> List<Step> {
   command = test_peers.read_line(edit received) else return []
   if command.starts_with("QUIT") { return [Step { action: :close }] }
   if command.starts_with("RCPT") { return @reply(@script.recipient_reply) }
-  @is_in_body = command.starts_with("DATA")
-  @reply(if @is_in_body { "354 go on" } else { "250 ok" })
+  if not command.starts_with("DATA") { return @reply("250 ok") }
+
+  @is_in_body = true
+  var steps = @reply("354 go on")
+  if @script.read_pause_ms > 0 {
+    steps.push(Step { action: :limit_reads(0, 1) })
+    steps.push(Step { after_ms: @script.read_pause_ms, action: :limit_reads(65_536, 1) })
+  }
+
+  steps
 }
 
 fn issue_sample() -> Outcome {
@@ -159,6 +168,12 @@ test "a last line that stalls briefly still goes" {
 test "a last line that stalls for long is given up before the hold expires" {
   run = stall_last_line(each(35_000, 70_000))
   expect run.outcome is :unsent(:perhaps_sent(_)) and run.arrivals.is_empty()
+}
+
+// The whole email fits in the network's buffers, so no write stalls, and the tool can't recall it.
+test "a relay that's slow to read doesn't get an email after its hold has expired" {
+  run = play(Script { hold_lasts: 63s, read_pause_ms: 70_000 })
+  expect run.outcome == :unsent(:expired) and run.arrivals.is_empty()
 }
 
 test "whatever the timing, the outcome says whether the email arrived" (

@@ -176,6 +176,28 @@ test "a relay that's slow to read doesn't get an email after its hold has expire
   expect run.outcome == :unsent(:expired) and run.arrivals.is_empty()
 }
 
+type HoldSeconds = Int where 0 <= it <= 1800
+type ReplySeconds = Int where 0 <= it <= 130  // The tool waits two minutes for a reply.
+type PauseSeconds = Int where 0 <= it <= 900  // the longest stall that NOTES.md allows for
+
+test "wherever the relay is slow, it gets and accepts an email only while the hold lasts" (
+  hold: HoldSeconds,
+  reply_delay: ReplySeconds,
+  read_pause: PauseSeconds,
+  final_delay: PauseSeconds,
+) {
+  expires_at = Clock.now() + 1s * hold
+  run = play(Script {
+    hold_lasts: 1s * hold,
+    relay_delay_ms: 1000 * reply_delay,
+    read_pause_ms: 1000 * read_pause,
+    final_delay_ms: 1000 * final_delay,
+  })
+
+  expect run.arrivals.all(arrival => arrival < expires_at)
+  if run.outcome is :sent { expect run.arrivals.size == 1 and Clock.now() < expires_at }
+}
+
 test "whatever the timing, the outcome says whether the email arrived" (
   hold_seconds: u8,
   hold_delay_ms: u8,

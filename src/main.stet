@@ -56,6 +56,13 @@ claim before mail.try_send_smtp_if(_, _, _, _, _, _) {
     and mail.try_send_smtp_if never called
 }
 
+// The hold outlasts the whole attempt, up to the relay's answer, with a minute over for the clocks.
+claim before mail.try_send_smtp_if(_, _, _, options, _, _) {
+  last issuer.is_still_held(hold) returned true and every now: Moment {
+    if hold.has_time_to_send(now) { hold.expires_at - now > options.timeout + 1m }
+  }
+}
+
 // A write that stalls is given up within half of the minute that a hold must have left, so the
 // email's last line can't wait out the hold. The other half is for the journey and the clocks.
 claim before mail.try_send_smtp_if(_, _, _, options, _, _) { options.stall_timeout <= 30s }

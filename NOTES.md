@@ -7,9 +7,10 @@
   length over its run, to the nearest ten-thousandth, for whole pitches from 0 to 24 in 12. Waste is
   10% for a plain plane, 15% with one of valleys, hips and dormers, and 20% with two or three.
 - **When is an email "sent"?** It's taken to be when the mail relay gets the message's last line.
-  How long the relay then takes to deliver it is out of the tool's hands. So is a line that the system
-  has taken: if the network then stalls for longer than the hold has left, which is over a minute, the
-  relay can get it after the expiry. Is a minute enough?
+  How long the relay then takes to deliver it is out of the tool's hands. Nor can that line be
+  recalled, so a hold needs more than 16 minutes left. A relay that stalls for longer can still get it
+  after the expiry, and the tool will then have ended with 4. Is that enough? A longer margin, such as
+  some hours, would also give the homeowner time to answer.
 
 ## Rules that must always hold
 1. I never run short of shingles. A plane's bundles are its plan area, times its pitch multiplier,
@@ -32,7 +33,8 @@
   offset UTC or GMT, as `UTC-5` does, or when the hour comes twice under one name.
 - An expiry with no offset from UTC isn't guessed at, and its hold isn't quoted.
 - `SMTP_TLS=off` is refused for a relay on another machine, and with a login.
-- A call for a hold is tried up to three times, for 10 seconds each. An email is tried once.
+- A call for a hold is tried up to three times, for 10 seconds each. An email is tried once, for 15
+  minutes at most.
 - Nothing is saved, so each `send` places a new hold and sends a new email. A hold that isn't quoted
   is left to expire.
 - An unknown field in a job or a company's file is refused, so that a misspelling can't lower a quote.

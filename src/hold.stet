@@ -27,12 +27,13 @@ pub fn Hold.price_of(self, item: Item) -> Price? {
   if found.quantity >= item.quantity { found.unit_price } else { none }
 }
 
-// An email takes time to reach the relay, and the supplier's clock may be a little ahead of ours.
-pub const sending_margin = 1m
+// A relay has 15 minutes to take an email, which can't be recalled once its last line is written.
+// The other minute is there because the supplier's clock may be a little ahead of ours.
+pub const sending_margin = 16m
 
 pub fn Hold.has_time_to_send(self, now: Moment) -> Bool {
   claim if result { now < @expires_at }
-  claim result == (@expires_at - now > 1m)
+  claim result == (@expires_at - now > 16m)
 
   now + sending_margin < @expires_at
 }

@@ -21,8 +21,8 @@ pub type SendFailure = expired | not_sent(reason: Text) | perhaps_sent(reason: T
 // A quote whose hold was placed, but which may not have gone out.
 pub data Unsent { hold: Hold, why: SendFailure }
 
-// A claim in main.stet keeps the stall timeout well inside the hold's sending margin.
-const mail_options = mail.Options { command_timeout: 2m, stall_timeout: 30s }
+// A claim in main.stet keeps the whole attempt inside the hold's sending margin.
+const mail_options = mail.Options { command_timeout: 2m, stall_timeout: 30s, timeout: 15m }
 
 fn is_still_held(hold: Hold) -> Bool {
   claim last Clock.now returned now and result == hold.has_time_to_send(now)
@@ -39,9 +39,9 @@ fn send_while_held(relay: mail.Relay, take message: smtp.Mail, hold: Hold) fails
   verdict = mail.try_send_smtp_if(relay, "", message, mail_options, confirm: () => {
     claim if succeeds and result { last Clock.now returned now and now < hold.expires_at }
 
-    // The last line only goes if the hold would outlast that line's stalling twice over.
+    // The last line only goes if the hold would outlast the wait for the relay's answer.
     claim if succeeds and result {
-      last Clock.now returned now and hold.expires_at - now > mail_options.stall_timeout * 2
+      last Clock.now returned now and hold.expires_at - now > mail_options.timeout + 1m
     }
 
     has_expired = not is_still_held(hold)

@@ -135,29 +135,29 @@ test "without a hold, the relay is never called" {
   expect run.outcome == :no_hold and not run.was_relay_called
 }
 
-test "a hold that has expired, or has only a minute left, isn't quoted" {
-  run = play(Script { hold_lasts: each(-24h, 0s, 1m) })
+test "a hold that has expired, or has only 16 minutes left, isn't quoted" {
+  run = play(Script { hold_lasts: each(-24h, 0s, 1m, 16m) })
   expect run.outcome == :unsent(:expired) and not run.was_relay_called
 }
 
-test "a hold with just over a minute left is quoted" {
-  expect play(Script { hold_lasts: 61s }).outcome == :sent
+test "a hold with just over 16 minutes left is quoted" {
+  expect play(Script { hold_lasts: 16m + 1s }).outcome == :sent
 }
 
 test "a hold that runs out while the relay is slow stops the email" {
-  run = play(Script { hold_lasts: 5m, relay_delay_ms: 70_000 })
+  run = play(Script { hold_lasts: 20m, relay_delay_ms: 70_000 })
   expect run.outcome == :unsent(:expired) and run.was_relay_called and run.arrivals.is_empty()
 }
 
-// The hold has little more than a minute left, and the relay stops reading just before the email's
-// last line. The network has no room for that line, so its write has to wait.
+// The hold has little more than 16 minutes left, and the relay stops reading just before the
+// email's last line. The network has no room for that line, so its write has to wait.
 fn stall_last_line(pause_ms: Int) -> Run {
   fake_net.Network.set_faults(fake_net.Faults { ..fake_net.no_faults, buffer_bytes: 1 })
   last_line_steps: List<Step> = [
     Step { action: :limit_reads(0, 1) },
     Step { after_ms: pause_ms, action: :limit_reads(100, 1) },
   ]
-  play(Script { hold_lasts: 65s, last_line_steps })
+  play(Script { hold_lasts: 16m + 5s, last_line_steps })
 }
 
 test "a last line that stalls briefly still goes" {
@@ -203,7 +203,7 @@ test "whatever the timing, the outcome says whether the email arrived" (
   hold_delay_ms: u8,
   relay_delay_ms: u16,
 ) {
-  run = play(Script { hold_lasts: 2s * hold_seconds, hold_delay_ms, relay_delay_ms })
+  run = play(Script { hold_lasts: 8s * hold_seconds, hold_delay_ms, relay_delay_ms })
   expect run.outcome is :sent | :unsent(:expired)
   expect run.arrivals.size == if run.outcome is :sent { 1 } else { 0 }
 }
@@ -223,7 +223,13 @@ test "an email that the relay doesn't confirm may have been sent, and isn't sent
   expect run.outcome is :unsent(:perhaps_sent(_)) and run.arrivals.size == 1
 }
 
-test "an email that went in time is reported as sent, even if it's confirmed after the expiry" {
-  run = play(Script { hold_lasts: 2m, final_delay_ms: 180_000 })
+test "an email that went in time is reported as sent, even if the relay is slow to take it" {
+  script = each(Script { read_pause_ms: 590_000 }, Script { final_delay_ms: 590_000 })
+  run = play(Script { ..script, hold_lasts: 16m + 1s })
   expect run.outcome == :sent and run.arrivals.size == 1
+}
+
+test "an attempt is given up after 15 minutes, even if no one reply is late" {
+  run = play(Script { relay_delay_ms: 110_000, final_delay_ms: 300_000 })
+  expect run.outcome is :unsent(:perhaps_sent(_)) and run.arrivals.size == 1
 }

@@ -63,8 +63,7 @@ claim before mail.try_send_smtp_if(_, _, _, options, _, _) {
   }
 }
 
-// A write that stalls is given up within half of the minute that a hold must have left, so the
-// email's last line can't wait out the hold. The other half is for the journey and the clocks.
+// A write that stalls is given up much sooner than that.
 claim before mail.try_send_smtp_if(_, _, _, options, _, _) { options.stall_timeout <= 30s }
 
 // TLS is required unless SMTP_TLS turns it off, and there's no other way to get a relay.

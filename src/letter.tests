@@ -143,3 +143,9 @@ test "a local time that would mislead is stated in UTC" {
   expect time_text(moment("2027-04-03T15:30:00Z"), sydney)
     == "Saturday, April 3, 2027 at 3:30 PM UTC"
 }
+
+test "a time that isn't Eastern isn't called EST" {
+  // This looks like New York's rule, but it's five hours ahead of UTC. There, it's 6:00 PM EST.
+  local = zone.parse_posix("EST-5") else panic("that's a zone")
+  expect time_text(moment("2027-03-05T23:00:00Z"), local) == "Friday, March 5, 2027 at 11:00 PM UTC"
+}

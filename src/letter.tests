@@ -79,12 +79,32 @@ fn Place.zone(self) -> Zone { zone.parse_posix(@rule) else panic("that's a zone"
 
 fn moment(text: Str) -> Moment { time.parse(text) else panic("that's a time") }
 
+// A homeowner knows the names of these zones, whatever TZ says about them.
+const known_rules: List<Text> = [
+  "UTC0", "UCT0", "GMT0", "AST4ADT", "EST5EDT", "CST6CDT", "MST7MDT", "PST8PDT", "AKST9AKDT",
+  "HST10HDT",
+]
+
+fn known_offsets() -> List<zone.Offset> {
+  known_rules.flat_map(rule => {
+    known = zone.parse_posix(rule) else panic("that's a zone")
+    ["01", "07"].map(month => known.offset_at(moment("2027-{month}-01T00:00:00Z")))
+  })
+}
+
 // Every moment that a homeowner in that zone could take the text to mean.
 fn readings(text: Str, local: Zone) -> List<Moment> {
   (clock, some(name)) = text.cut_last(' ') else panic("it ends with a zone's name")
   as_utc = zone.parse("%A, %B %-d, %Y at %-I:%M %p %Z", "{clock} UTC")?.moment()
     else panic("it begins with a date and a time")
-  if name is "UTC" | "GMT" { return [as_utc] }
+  if known_offsets().first_where(known => known.name == name.upper_ascii()) is some(known) {
+    return [as_utc - 1s * known.seconds]
+  }
+
+  // A name such as -05 or UTC-05 spells out its offset.
+  if zone.parse("%z", name.trim_prefix("UTC"))?.offset is some(seconds) {
+    return [as_utc - 1s * seconds]
+  }
 
   var found = List<Moment>()
   for half_hours in -24..=28 {
@@ -109,6 +129,19 @@ test "the stated expiry is never later than the real one" (place: Place, ms: Exp
   check_stated(Moment.from_ms(ms), place.zone())
 }
 
+fn always_at(take offset: zone.Offset) -> Zone { Zone.from_changes(offset, []) }
+
+test "nor is it whatever offset TZ gives to a name that the homeowner can read" {
+  var names = known_offsets().map(known => known.name)
+  names.extend(["est", "-05", "+05", "+0530", "-0330", "UTC-05"])
+  for name in names {
+    for half_hours in -24..=28 {
+      local = always_at(zone.Offset { seconds: 1800 * half_hours, name })
+      check_stated(moment("2027-03-05T23:00:59Z"), local)
+    }
+  }
+}
+
 test "nor is it in the hours around a change of the clocks" {
   local = each(Place.all).zone()
   var change = moment("2027-01-01T00:00:00Z")
@@ -131,6 +164,16 @@ test "the hour that comes twice is told apart by the zone's name" {
     == "Sunday, November 7, 2027 at 1:30 AM CDT"
   expect time_text(moment("2027-11-07T07:30:00Z"), chicago)
     == "Sunday, November 7, 2027 at 1:30 AM CST"
+}
+
+test "a zone that's rightly named is stated by its own clocks" {
+  numbered = [
+    zone.Offset { seconds: -3 * 3600, name: "-03" },
+    zone.Offset { seconds: 5 * 3600 + 45 * 60, name: "+0545" },
+  ]
+  for offset in known_offsets() + copy numbered[..] {
+    expect time_text(moment("2027-03-05T23:00:00Z"), always_at(offset)).ends_with(" {offset.name}")
+  }
 }
 
 test "a local time that would mislead is stated in UTC" {

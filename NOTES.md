@@ -29,8 +29,9 @@
 - A hold that lists a SKU twice isn't quoted, and a job's two SKUs have to differ.
 - The supplier's expiry counts, even if it isn't the days that were asked for. The email states it
   to the minute, rounded down.
-- The expiry is stated in UTC if the local time could be taken for another: when `TZ` calls some other
-  offset UTC or GMT, as `UTC-5` does, or when the hour comes twice under one name.
+- The expiry is stated in UTC if the local time could be taken for another: when the hour comes twice
+  under one name, or when its zone's name means another offset to a homeowner in the United States, as
+  with `TZ=EST-5`, `TZ=UTC-5` and China's CST. A name from elsewhere, such as CET, is taken on trust.
 - An expiry with no offset from UTC isn't guessed at, and its hold isn't quoted.
 - `SMTP_TLS=off` is refused for a relay on another machine, and with a login.
 - A call for a hold is tried up to three times, for 10 seconds each. An email is tried once, for 15

@@ -8,11 +8,32 @@ import ./takeoff
 
 pub fn dollars(amount: Usd) -> Text { "${amount.text().with_commas()}" }
 
+// The hours from UTC that a zone's name means to a homeowner in the United States.
+table usual_hours(name: Str) -> Int? {
+  "UTC" or "UCT" or "GMT" => 0
+  "ADT"                   => -3
+  "AST" or "EDT"          => -4
+  "EST" or "CDT"          => -5
+  "CST" or "MDT"          => -6
+  "MST" or "PDT"          => -7
+  "PST" or "AKDT"         => -8
+  "AKST" or "HDT"         => -9
+  "HST"                   => -10
+  else                    => none
+}
+
+// TZ can give any name to any offset, and its sign is easy to get wrong: EST-5 is ahead of UTC.
+fn is_misnamed(offset: zone.Offset) -> Bool {
+  if offset.name.bytes.any(byte => byte.is_digit()) {
+    return zone.parse("%z", offset.name)?.offset != offset.seconds
+  }
+
+  usual_hours(offset.name.upper_ascii()) is some(hours) and offset.seconds != 3600 * hours
+}
+
 // Says whether the local time, with its zone's name, could be taken for another moment.
 fn would_mislead(moment: Moment, local: Zone) -> Bool {
-  // TZ=UTC-5 gives the name UTC to a time that's five hours ahead of UTC.
-  offset = local.offset_at(moment)
-  if offset.seconds != 0 and offset.name.upper_ascii() is "UTC" | "GMT" { return true }
+  if is_misnamed(local.offset_at(moment)) { return true }
 
   // When the clocks go back, only the name tells an hour from its repeat.
   local.to_moment(local.to_local(moment)) is :ambiguous(first, second)

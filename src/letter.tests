@@ -68,8 +68,10 @@ table Place        | rule: Str {
   chicago          | "CST6CDT,M3.2.0,M11.1.0"
   dublin           | "IST-1GMT0,M10.5.0,M3.5.0/1"
   half_hour_change | "<+1030>-10:30<+11>-11,M10.1.0,M4.1.0"
-  midnight_change  | "CST5CDT,M3.2.0/0,M11.1.0/1"
-  one_name         | "EST-10EST,M10.1.0,M4.1.0/3"  // Sydney's rule was written like this until 2014.
+  midnight_change  | "<-04>4<-03>,M9.1.6/24,M4.1.6/24"
+  havana           | "CST5CDT,M3.2.0/0,M11.1.0/1"  // It has Chicago's names, for other offsets.
+  one_name         | "AET-10AET,M10.1.0,M4.1.0/3"
+  old_sydney       | "EST-10EST,M10.1.0,M4.1.0/3"  // Its rule was written like this until 2014.
   ahead_named_utc  | "UTC-5"  // This is five hours ahead of UTC, though it looks to be behind.
   behind_named_gmt | "GMT+6"
   date_line        | "<+14>-14"
@@ -180,9 +182,9 @@ test "a local time that would mislead is stated in UTC" {
   expect time_text(moment("2027-11-07T06:30:00Z"), Place.ahead_named_utc.zone())
     == "Sunday, November 7, 2027 at 6:30 AM UTC"
 
-  // At 16:00 UTC, 3:00 AM EST becomes 2:00 AM EST.
+  // At 16:00 UTC, 3:00 AM AET becomes 2:00 AM AET.
   sydney = Place.one_name.zone()
-  expect time_text(moment("2027-04-03T14:59:00Z"), sydney) == "Sunday, April 4, 2027 at 1:59 AM EST"
+  expect time_text(moment("2027-04-03T14:59:00Z"), sydney) == "Sunday, April 4, 2027 at 1:59 AM AET"
   expect time_text(moment("2027-04-03T15:30:00Z"), sydney)
     == "Saturday, April 3, 2027 at 3:30 PM UTC"
 }

@@ -62,6 +62,11 @@ test "a busy, slow or dropped call is made again with the same key" {
   expect exchange.requests[0] == exchange.requests[1]
 }
 
+test "a refusal still counts if the supplier was busy at first" {
+  exchange = ask([response_steps(5, 503, ""), response_steps(5, 422, `{"reason":"sold out"}`)])
+  expect exchange.outcome == :failed(:refused("sold out"))
+}
+
 test "a supplier that never answers is tried three times" {
   expect ask([[], [], []]).outcome is :failed(:unconfirmed(_))
 }

@@ -54,9 +54,13 @@ test "a refusal is final, and has the supplier's reason" {
   expect ask([response_steps(5, 422, "<html>")]).outcome == :failed(:refused("it gave no reason"))
 }
 
+// Tries each way that a call can fail and be made again.
+fn setback() -> List<Step> {
+  each(response_steps(5, each(429, 502, 503, 504), ""), grant(11_000), [Step { action: :reset }])
+}
+
 test "a busy, slow or dropped call is made again with the same key" {
-  first = each(response_steps(5, 503, ""), grant(11_000), [Step { action: :reset }])
-  exchange = ask([first, grant(5)])
+  exchange = ask([setback(), grant(5)])
   expect exchange.outcome == :held(sample_hold(friday))
   expect exchange.requests[0].contains("idempotency-key: ")
   expect exchange.requests[0] == exchange.requests[1]
@@ -65,6 +69,15 @@ test "a busy, slow or dropped call is made again with the same key" {
 test "a refusal still counts if the supplier was busy at first" {
   exchange = ask([response_steps(5, 503, ""), response_steps(5, 422, `{"reason":"sold out"}`)])
   expect exchange.outcome == :failed(:refused("sold out"))
+}
+
+test "the supplier's answer means the same, whatever tries came before it" {
+  var replies = List<List<Step>>()
+  for _ in 0..each(1, 2) { replies.push(setback()) }
+
+  answer = each(grant(5), response_steps(5, each(200, 401, 409, 422, 500), `{"reason":"sold out"}`))
+  replies.push(answer)
+  expect ask(replies).outcome == ask([answer]).outcome
 }
 
 test "a supplier that never answers is tried three times" {

@@ -34,8 +34,8 @@
   with `TZ=EST-5`, `TZ=UTC-5` and China's CST. A name from elsewhere, such as CET, is taken on trust.
 - An expiry with no offset from UTC isn't guessed at, and its hold isn't quoted.
 - `SMTP_TLS=off` is refused for a relay on another machine, and with a login.
-- A call for a hold is tried up to three times, for 10 seconds each. An email is tried once, for 15
-  minutes at most.
+- A call for a hold is tried up to three times, for 10 seconds each, and the last answer counts. An
+  email is tried once, for 15 minutes at most.
 - Nothing is saved, so each `send` places a new hold and sends a new email. A hold that isn't quoted
   is left to expire.
 - An unknown field in a job or a company's file is refused, so that a misspelling can't lower a quote.

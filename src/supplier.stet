@@ -9,7 +9,9 @@ import ./quote { Order }
 pub type Supplier { api: web.Client }
 
 pub fn Supplier.new(api: web.Client) -> Supplier {
-  Supplier { api: web.Client { ..api, timeout: 10s, retry: web.Retry { max_attempts: 3 } } }
+  // The tries share a key, so the last one's answer stands for them all, even if it's a refusal.
+  retry = web.Retry { max_attempts: 3, keep_last_response: true }
+  Supplier { api: web.Client { ..api, timeout: 10s, retry } }
 }
 
 // After `unconfirmed`, the supplier may have placed a hold that we know nothing of.

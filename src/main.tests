@@ -173,6 +173,14 @@ test "a hold that's refused, expired or short ends with 1" {
   })
 }
 
+test "a reason with a line break or a terminal's codes is shown, safely and on one line" {
+  with_tool(() => {
+    body = `{"reason":"sold out\nuntil \u001b[1mMay\n"}`
+    set_peer_behavior("supplier", Behavior { response: :status(422), body })
+    expect refusal(1).ends_with(`refused a hold: sold out\nuntil \x1b[1mMay` + "\n")
+  })
+}
+
 test "a supplier or a relay that's down ends with 3" {
   with_tool(() => {
     set_peer("smtp", :down)

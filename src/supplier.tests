@@ -54,6 +54,12 @@ test "a refusal is final, and has the supplier's reason" {
   expect ask([response_steps(5, 422, "<html>")]).outcome == :failed(:refused("it gave no reason"))
 }
 
+test "any reason that isn't blank is passed on" (reason: Text) {
+  expected = if reason.is_blank() { "it gave no reason" } else { reason.trim() }
+  reply = response_steps(5, 422, json.object().put("reason", reason).finish())
+  expect ask([reply]).outcome is :failed(:refused(given)) and given.trim() == expected
+}
+
 // Tries each way that a call can fail and be made again.
 fn setback() -> List<Step> {
   each(response_steps(5, each(429, 502, 503, 504), ""), grant(11_000), [Step { action: :reset }])

@@ -177,7 +177,7 @@ test "a reason with a line break or a terminal's codes is shown, safely and on o
   with_tool(() => {
     body = `{"reason":"sold out\nuntil \u001b[1mMay\n"}`
     set_peer_behavior("supplier", Behavior { response: :status(422), body })
-    expect refusal(1).ends_with(`refused a hold: sold out\nuntil \x1b[1mMay` + "\n")
+    expect refusal(1).ends_with(`refused a hold: sold out\x0auntil \x1b[1mMay` + "\n")
   })
 }
 

@@ -3,7 +3,7 @@ import json { Json }
 import uuid
 import web
 import ./hold { Hold, Item }
-import ./job { Line, Positive }
+import ./job { Positive }
 import ./quote { Order }
 
 pub type Supplier { api: web.Client }
@@ -18,7 +18,7 @@ pub fn Supplier.new(api: web.Client) -> Supplier {
 pub type HoldFailure = refused(reason: Text) | unconfirmed(reason: Text)
 
 data HoldRequest is Json { items: List<Item>, days: Positive }
-data Refusal is Json { reason: Line }
+data Refusal is Json { reason: Text } where not reason.is_blank()
 
 // Every attempt has the same idempotency key, so a lost reply doesn't lead to a second hold.
 pub fn Supplier.place_hold(self, order: Order, days: Positive) -> Hold {
@@ -41,7 +41,7 @@ pub fn Supplier.place_hold(self, order: Order, days: Positive) -> Hold {
     }
     422 => {
       refusal = json.try_decode<Refusal>(response.body.utf8_lossy())
-      fail HoldFailure.refused(refusal?.reason else "it gave no reason")
+      fail HoldFailure.refused(refusal?.reason.trim() else "it gave no reason")
     }
     else => fail HoldFailure.unconfirmed("it answered with status {response.status}")
   }

@@ -27,12 +27,12 @@ settings = {
 sample = json.loads((example / "job.json").read_text(encoding="utf-8"))
 
 
-def send(job, **changes):
+def send(job, stdout=subprocess.PIPE, **changes):
     """Runs send with these changes to the settings, where None leaves one unset."""
     pathlib.Path("job.json").write_text(json.dumps(job))
     command = [os.environ["PROGRAM"], "send", "job.json", "--company", example / "company.json"]
     env = {name: value for name, value in {**settings, **changes}.items() if value is not None}
-    return subprocess.run(command, env=env, capture_output=True, text=True)
+    return subprocess.run(command, env=env, stdout=stdout, stderr=subprocess.PIPE, text=True)
 
 
 def bundles_for(plane):
@@ -84,6 +84,14 @@ for size in [1, 2, 7, 100_000]:
 
 run = send({**sample, "shingles": {"sku": "THATCH"}})
 assert run.returncode == 1 and "we don't stock that" in run.stderr, run
+
+# An email that went is reported as sent, even if its report meets a closed pipe or a full disk.
+reader, writer = os.pipe()
+os.close(reader)
+for stdout in [writer] + ([open("/dev/full", "w")] if os.path.exists("/dev/full") else []):
+    run = send(sample, stdout)
+    assert stand_ins.inbox.get_nowait() and stand_ins.inbox.empty()
+    assert run.returncode == 0 and "Sent a quote for $7,559.37" in run.stderr, run
 
 # The stand-in has no TLS, which is required unless it's turned off.
 for tls in [None, "", "on"]:

@@ -36,6 +36,7 @@
 - `SMTP_TLS=off` is refused for a relay on another machine, and with a login.
 - A call for a hold is tried up to three times, for 10 seconds each, and the last answer counts. An
   email is tried once, for 15 minutes at most.
+- If `send` can't print that the quote went, it says so on standard error, and still ends with 0.
 - Nothing is saved, so each `send` places a new hold and sends a new email. A hold that isn't quoted
   is left to expire.
 - An unknown field in a job or a company's file is refused, so that a misspelling can't lower a quote.

@@ -187,8 +187,13 @@ fn send_quote(job_file: cli.File, company_file: cli.File) {
   }
 
   expiry = letter.time_text(sent.hold.expires_at, issuer.local)
-  Console.print("Sent a quote for {letter.dollars(sent.total)} to {job.homeowner.email}.")
-  Console.print("Hold {sent.hold.id} expires on {expiry}.")
+  summary = """
+    Sent a quote for {letter.dollars(sent.total)} to {job.homeowner.email}.
+    Hold {sent.hold.id} expires on {expiry}.
+    """
+
+  // The email has gone, so lost output mustn't make the run look like a failure.
+  io.write_stdout("{summary}\n") catch e { io.print_error("roofquote: {e.unquoted()}\n{summary}") }
 }
 
 spec fn was_accepted() -> Bool { last mail.try_send_smtp_if returned :done(_) }

@@ -214,6 +214,13 @@ test "a bad setting is named, and no hold is placed" {
   })
 }
 
+test "a missing or malformed SMTP is explained without suggesting log, which is refused" {
+  with_settings([each("SMTP=", "SMTP=relay.example")], () => {
+    message = refusal(2)
+    expect message.contains("HOST:PORT") and not message.contains("log")
+  })
+}
+
 test "a mistake in the company's file is named, and no hold is placed" {
   (right, wrong, named) = each(
     ("185.50", "-185.50", "labor_per_square"),

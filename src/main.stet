@@ -116,10 +116,8 @@ fn print_takeoff(job_file: cli.File) {
 }
 
 fn configured_relay() -> mail.Relay {
-  // The library would only print the email, and we'd report it as sent.
-  if settings.text("SMTP") is some(address) and address == "log" {
-    fail settings.invalid("SMTP", "must be a relay's HOST:PORT")
-  }
+  // The library also takes SMTP=log. It would only print the email, and we'd report it as sent.
+  if settings.peer("SMTP") is none { fail settings.invalid("SMTP", "must be a relay's HOST:PORT") }
 
   relay = if settings.bool("SMTP_TLS") else true {
     mail.relay("SMTP")

@@ -1,5 +1,6 @@
 #!/usr/bin/env python3
-# Sends quotes with the built program, $PROGRAM, through a relay that has real TLS and a login.
+# Sends quotes with the built program, $PROGRAM, through a relay that has real TLS and a login, and
+# with a supplier that has HTTPS.
 import base64
 import os
 import pathlib
@@ -28,6 +29,7 @@ context.load_cert_chain("cert.pem", "key.pem")
 
 in_the_clear = set()  # the commands that came before TLS
 logins = []
+tokens = []  # the ones that came over HTTPS
 
 
 class SecureRelay(stand_ins.Relay):
@@ -61,13 +63,26 @@ class SecureRelay(stand_ins.Relay):
         return b"250 ok\r\n"
 
 
-supplier_port = stand_ins.start(stand_ins.Supplier)
+class SecureSupplier(stand_ins.Supplier):
+    def __init__(self, connection, *rest):
+        try:
+            super().__init__(context.wrap_socket(connection, server_side=True), *rest)
+        except OSError:
+            pass  # The program refused the certificate, or hung up.
+
+    def do_POST(self):
+        tokens.append(self.headers["Authorization"])
+        super().do_POST()
+
+
+plain_supplier = f"http://127.0.0.1:{stand_ins.start(stand_ins.Supplier)}"
+secure_supplier_port = stand_ins.start(SecureSupplier)
 relay_port = stand_ins.start(SecureRelay)
 
 
-def send(host="localhost", password="placeholder", is_trusted=True):
+def send(host="localhost", password="placeholder", is_trusted=True, supplier=plain_supplier):
     settings = {
-        "SUPPLIER_URL": f"http://127.0.0.1:{supplier_port}",
+        "SUPPLIER_URL": supplier,
         "SUPPLIER_TOKEN": "placeholder-token",
         "SMTP": f"{host}:{relay_port}",
         "SMTP_LOGIN": f"ann:{password}@{host}",
@@ -90,3 +105,13 @@ run = send()
 assert run.returncode == 0 and len(logins) == 2, run
 assert "Total: $7,559.37" in stand_ins.inbox.get_nowait().get_content()
 assert in_the_clear == {b"EHLO", b"STARTTLS"}, in_the_clear
+
+# Nor does a supplier with such a certificate get the token, or have its prices quoted.
+for host, is_trusted in [("localhost", False), ("127.0.0.1", True)]:
+    run = send(supplier=f"https://{host}:{secure_supplier_port}", is_trusted=is_trusted)
+    assert run.returncode == 3 and "certificate" in run.stderr, run
+    assert not tokens and stand_ins.inbox.empty()
+
+run = send(supplier=f"https://localhost:{secure_supplier_port}")
+assert run.returncode == 0 and tokens == ["Bearer placeholder-token"], run
+assert "Total: $7,559.37" in stand_ins.inbox.get_nowait().get_content()

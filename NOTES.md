@@ -11,6 +11,14 @@
   recalled, so a hold needs more than 16 minutes left. A relay that stalls for longer can still get it
   after the expiry, and the tool will then have ended with 4. Is that enough? A longer margin, such as
   some hours, would also give the homeowner time to answer.
+- **Whose clock says that a hold has expired?** This machine's. If it's slow, an expired hold can be
+  quoted, even when the `Date` of the supplier's reply shows that. The tool could refuse to send when
+  the two clocks disagree, but a wrong clock at the supplier would then stop every quote.
+- **Is a price of $0 real?** It's quoted as free, from the supplier or as the labor rate. If a supplier
+  uses 0 for "no price", the quote is too low. The tool could refuse such a hold.
+- **Should a second `send` of one job be stopped?** Nothing is saved, so it places a new hold and sends
+  a new email. After Ctrl-C the tool prints nothing, though the email may have gone. It could keep a
+  record of each quote, and ask before it repeats one.
 
 ## Rules that must always hold
 1. I never run short of shingles. A plane's bundles are its plan area, times its pitch multiplier,
@@ -34,10 +42,11 @@
   with `TZ=EST-5`, `TZ=UTC-5` and China's CST. A name from elsewhere, such as CET, is taken on trust.
 - An expiry with no offset from UTC isn't guessed at, and its hold isn't quoted.
 - `SMTP_TLS=off` is refused for a relay on another machine, and with a login.
+- `SUPPLIER_URL` has to be https, unless the supplier is on this machine.
 - A call for a hold is tried up to three times, for 10 seconds each, and the last answer counts. An
   email is tried once, for 15 minutes at most.
 - If `send` can't print that the quote went, it says so on standard error, and still ends with 0.
-- Nothing is saved, so each `send` places a new hold and sends a new email. A hold that isn't quoted
-  is left to expire.
+- A hold that isn't quoted is left to expire.
 - An unknown field in a job or a company's file is refused, so that a misspelling can't lower a quote.
-- Email addresses have to be ASCII. Names and street addresses can be in any script.
+- Email addresses have to be ASCII. Names and street addresses can be in any script, but
+  can't have the invisible marks that set the direction of text.

@@ -229,6 +229,11 @@ test "an email that went in time is reported as sent, even if the relay is slow 
   expect run.outcome == :sent and run.arrivals.size == 1
 }
 
+test "an email that the relay reads after the tool has stopped waiting may have been sent" {
+  run = play(Script { read_pause_ms: 1_200_000 })
+  expect run.outcome is :unsent(:perhaps_sent(_)) and run.arrivals.size == 1
+}
+
 test "an attempt is given up after 15 minutes, even if no one reply is late" {
   run = play(Script { relay_delay_ms: 110_000, final_delay_ms: 300_000 })
   expect run.outcome is :unsent(:perhaps_sent(_)) and run.arrivals.size == 1

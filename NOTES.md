@@ -1,24 +1,8 @@
 # Notes
 
 ## Open questions
-- **Which supplier?** SPEC.md names no API, so the tool speaks a small one of its own, which
-  README.md gives. A real supplier's will need changes in src/supplier.stet.
-- **Which multipliers and waste factors?** SPEC.md gives no figures. The multipliers are the slope's
-  length over its run, to the nearest ten-thousandth, for whole pitches from 0 to 24 in 12. Waste is
-  10% for a plain plane, 15% with one of valleys, hips and dormers, and 20% with two or three.
-- **When is an email "sent"?** It's taken to be when the mail relay gets the message's last line.
-  How long the relay then takes to deliver it is out of the tool's hands. Nor can that line be
-  recalled, so a hold needs more than 16 minutes left. A relay that stalls for longer can still get it
-  after the expiry, and the tool will then have ended with 4. Is that enough? A longer margin, such as
-  some hours, would also give the homeowner time to answer.
-- **Whose clock says that a hold has expired?** This machine's. If it's slow, an expired hold can be
-  quoted, even when the `Date` of the supplier's reply shows that. The tool could refuse to send when
-  the two clocks disagree, but a wrong clock at the supplier would then stop every quote.
 - **Is a price of $0 real?** It's quoted as free, from the supplier or as the labor rate. If a supplier
   uses 0 for "no price", the quote is too low. The tool could refuse such a hold.
-- **Should a second `send` of one job be stopped?** Nothing is saved, so it places a new hold and sends
-  a new email. After Ctrl-C the tool prints nothing, though the email may have gone. It could keep a
-  record of each quote, and ask before it repeats one.
 
 ## Rules that must always hold
 1. I never run short of shingles. A plane's bundles are its plan area, times its pitch multiplier,
@@ -31,10 +15,17 @@
 6. I'm never told that a quote wasn't sent when it may have been, or that it was when it wasn't.
 
 ## Other rules
+- The supplier's API is the one that README.md gives.
+- A multiplier is the slope's length over its run, to the nearest ten-thousandth. Waste is 10% for a
+  plain plane, 15% with one of valleys, hips and dormers, and 20% with two or three.
 - Each plane is rounded up to whole bundles by itself, three to a square.
 - Underlayment and labor are for the squares of shingles, so they include waste and rounding.
 - A quote has no tax or markup, and materials are at the supplier's held prices.
 - A hold that lists a SKU twice isn't quoted, and a job's two SKUs have to differ.
+- An email is sent when the relay gets its last line. That line can't be recalled, so a hold needs
+  more than 16 minutes left. That margin is enough, though a relay that stalls for longer can still
+  get the email after the expiry, when the tool has ended with 4.
+- This machine's clock decides whether a hold has expired.
 - The supplier's expiry counts, even if it isn't the days that were asked for. The email states it
   to the minute, rounded down.
 - The expiry is stated in UTC if the local time could be taken for another: when the hour comes twice
@@ -46,6 +37,7 @@
 - A call for a hold is tried up to three times, for 10 seconds each, and the last answer counts. An
   email is tried once, for 15 minutes at most.
 - If `send` can't print that the quote went, it says so on standard error, and still ends with 0.
+- Each `send` of a job places a new hold and sends a new email.
 - A hold that isn't quoted is left to expire.
 - An unknown field in a job or a company's file is refused, so that a misspelling can't lower a quote.
 - Email addresses have to be ASCII. Names and street addresses can be in any script, but

@@ -6,7 +6,7 @@ import server/scenarios {
   Behavior, CommandResult, FakeResponse, OutgoingCall, PeerRequest, Peers, checkpoint,
   mail_relay_address, peer_address, run_command, set_peer, set_peer_behavior, wait, write_file,
 }
-import ./hold { Hold }
+import ./hold { HeldItem, Hold, Price }
 import ./samples { company_json, job_json, sample_hold }
 
 // `holds` has each hold that was placed, by its idempotency key.
@@ -170,6 +170,59 @@ test "a hold that's refused, expired or short ends with 1" {
     short = Hold { ..sample_hold(now + 24h), items: [] }
     set_peer_behavior("supplier", Behavior { body: json.encode(short) })
     expect refusal(1).contains("doesn't give one price for 72 of ARCH-SLATE")
+  })
+}
+
+// Has the supplier grant the example's order at these prices, with `extras` on the same hold.
+fn hold_at(per_bundle: Price, per_roll: Price, extras: [HeldItem] = []) {
+  var hold = sample_hold(Moment.from_ms(checkpoint().at) + 24h)
+  hold.items[0].unit_price = per_bundle
+  hold.items[1].unit_price = per_roll
+  hold.items.extend(extras)
+  set_peer_behavior("supplier", Behavior { body: json.encode(hold) })
+}
+
+table Unpriced | per_bundle: Price | per_roll: Price | sku: Str {
+  shingles     | 0                 | 112.99          | "ARCH-SLATE"
+  underlayment | 38.45             | 0               | "SYN-10"
+  both         | 0                 | 0               | "ARCH-SLATE"
+}
+
+test "a product that's held at 0 isn't quoted, and is named" {
+  unpriced = each(Unpriced.all)
+  with_tool(() => {
+    hold_at(unpriced.per_bundle, unpriced.per_roll)
+    expect refusal(1)
+      == "roofquote: the quote wasn't sent: the supplier gave no price for {unpriced.sku}\n"
+  })
+}
+
+// Runs send, and expects it to email one quote, for this total.
+fn expect_quote_for(total: Str) {
+  since = checkpoint()
+  run = run_send()
+  expect run.exit_code == 0 and run.stdout.starts_with("Sent a quote for {total} ")
+  expect since.outgoing_calls("MAIL") is [email] and email.body.contains("Total: {total}")
+}
+
+test "one cent is a price" {
+  with_tool(() => {
+    hold_at(0.01, 112.99)
+    expect_quote_for("$4,791.69")
+  })
+}
+
+test "a 0 on an item that the job didn't ask for doesn't matter" {
+  with_tool(() => {
+    hold_at(38.45, 112.99, [HeldItem { sku: "DELIVERY", quantity: 1, unit_price: 0 }])
+    expect_quote_for("$7,559.37")
+  })
+}
+
+test "labor can be free" {
+  with_tool(() => {
+    write_file("company.json", company_json.replace("185.50", "0"))
+    expect_quote_for("$3,107.37")
   })
 }
 

@@ -44,6 +44,10 @@ pub type Quote {
   claim is_as_held(@shingles, @order.shingles, @hold)
   claim is_as_held(@underlayment, @order.underlayment, @hold)
 
+  // No homeowner is quoted $0.00 for shingles or underlayment.
+  claim @shingles.unit_price > 0 and @shingles.amount > 0
+  claim @underlayment.unit_price > 0 and @underlayment.amount > 0
+
   // Labor is for the squares of shingles, to the nearest cent.
   claim -1 <= 3 * @labor.amount.units - @labor.unit_price.units * @order.shingles.quantity <= 1
 

@@ -1,8 +1,7 @@
 # Notes
 
 ## Open questions
-- **Is a price of $0 real?** It's quoted as free, from the supplier or as the labor rate. If a supplier
-  uses 0 for "no price", the quote is too low. The tool could refuse such a hold.
+None.
 
 ## Rules that must always hold
 1. I never run short of shingles. A plane's bundles are its plan area, times its pitch multiplier,
@@ -13,6 +12,9 @@
 4. No quote is emailed before a price hold has been placed for it.
 5. No quote is emailed at or after its hold's expiry, and each one states that expiry, never a later one.
 6. I'm never told that a quote wasn't sent when it may have been, or that it was when it wasn't.
+7. No homeowner is quoted $0.00 for shingles or underlayment.
+8. A live hold that lists each of the job's products once, with enough of it and at a cent or more, is
+   quoted, unless the total is too large to count.
 
 ## Other rules
 - The supplier's API is the one that README.md gives.
@@ -21,6 +23,9 @@
 - Each plane is rounded up to whole bundles by itself, three to a square.
 - Underlayment and labor are for the squares of shingles, so they include waste and rounding.
 - A quote has no tax or markup, and materials are at the supplier's held prices.
+- A supplier's 0 means that it has no price. If a hold gives 0 for one of the job's products, the
+  message names that SKU (the shingles', if both are 0), whatever else is wrong with its items or its
+  expiry. A 0 on any other item doesn't matter, and a labor rate of 0 is allowed.
 - A hold that lists a SKU twice isn't quoted, and a job's two SKUs have to differ.
 - An email is sent when the relay gets its last line. That line can't be recalled, so a hold needs
   more than 16 minutes left. That margin is enough, though a relay that stalls for longer can still

@@ -27,6 +27,11 @@ pub fn Hold.price_of(self, item: Item) -> Price? {
   if found.quantity >= item.quantity { found.unit_price } else { none }
 }
 
+// A supplier's 0 means that it has no price.
+pub fn Hold.gives_zero_for(self, item: Item) -> Bool {
+  @items.any(held => held.sku == item.sku and held.unit_price == 0)
+}
+
 // A relay has 15 minutes to take an email, which can't be recalled once its last line is written.
 // The other minute is there because the supplier's clock may be a little ahead of ours.
 pub const sending_margin = 16m

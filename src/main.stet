@@ -180,6 +180,8 @@ fn send_quote(job_file: cli.File, company_file: cli.File) {
         :no_valid_hold,
         "the supplier's hold doesn't give one price for {missing.item.quantity} of {missing.item.sku}",
       )
+      quote.NoPrice(unpriced) =>
+        not_sent(:no_valid_hold, "the supplier gave no price for {unpriced.sku}")
       Unsent(unsent) => explain_unsent(unsent, issuer.local)
     }
   }

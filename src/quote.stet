@@ -57,6 +57,7 @@ spec fn is_as_held(line: LineItem, item: Item, hold: Hold) -> Bool {
 }
 
 pub data NotHeld { item: Item }
+pub data NoPrice { sku: Line }
 
 fn from_cents(cents: i128) -> Usd { Usd.units(Int.of(cents) else fail TooLarge {}) }
 
@@ -74,13 +75,21 @@ pub fn price(order: Order, hold: Hold, labor_per_square: Price) -> Quote {
   claim if succeeds { result.order == order and result.hold == hold }
   claim if succeeds { result.labor.unit_price == labor_per_square }
 
-  // It's refused only if the hold doesn't cover the order, or if the total is too large to count.
+  // It's refused only if the hold doesn't cover the order, or has a product at 0, or if the total
+  // is too large to count.
   claim fails == match (hold.price_of(order.shingles), hold.price_of(order.underlayment)) {
-    (some(per_bundle), some(per_roll)) => per_bundle.units * order.shingles.quantity
-        + per_roll.units * order.underlayment.quantity
-        + (labor_per_square.units * order.shingles.quantity + 1) / 3
-      > Int.max_value()
+    (some(per_bundle), some(per_roll)) => per_bundle == 0
+      or per_roll == 0
+      or per_bundle.units * order.shingles.quantity
+          + per_roll.units * order.underlayment.quantity
+          + (labor_per_square.units * order.shingles.quantity + 1) / 3
+        > Int.max_value()
     else => true
+  }
+
+  // This comes first, so that a 0 is reported whatever else is wrong with the hold.
+  for item in [order.shingles, order.underlayment] {
+    if hold.gives_zero_for(item) { fail NoPrice { sku: item.sku } }
   }
 
   shingles = material_line(order.shingles, hold)

@@ -26,6 +26,16 @@ test "a hold that leaves out an item, holds too few or has two prices can't be q
   expect price_sample(items => items.push(HeldItem { ..items[0], unit_price: 50 })) fails NotHeld(_)
 }
 
+test "a 0 is reported, whatever else is wrong with the hold" {
+  free_rolls = HeldItem { sku: "SYN-10", quantity: each(2, 3), unit_price: 0 }
+  other = each(
+    HeldItem { sku: "ARCH-SLATE", quantity: 71, unit_price: 38.45 },
+    HeldItem { sku: "ARCH-SLATE", quantity: 72, unit_price: Usd.units(Int.max_value()) },
+    HeldItem { sku: "SYN-10", quantity: 3, unit_price: 112.99 },
+  )
+  expect price_sample(items => items = [other, free_rolls]) fails NoPrice(e) and e.sku == "SYN-10"
+}
+
 test "labor for part of a square is rounded to the nearest cent" {
   expect labor_line(1, 100).amount == 33.33
   expect labor_line(2, 100).amount == 66.67

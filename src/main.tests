@@ -274,6 +274,25 @@ test "a missing or malformed SMTP is explained without suggesting log, which is 
   })
 }
 
+// Says whether a message has a name from some code, such as any_relay or mail.relay.
+fn names_code(message: Str) -> Bool {
+  message.words()
+    .any(word => (word.has('_') and word != word.upper_ascii()) or word.trim_chars(".").has('.'))
+}
+
+test "a setting that would send something unencrypted is named, and no function is" {
+  (changes, named) = each(
+    ("SMTP=mail.example:25 SMTP_TLS=off", "SMTP_TLS"),
+    ("SUPPLIER_URL=http://supplier.example", "SUPPLIER_URL"),
+    ("SMTP_LOGIN=ann:placeholder@127.0.0.1 SMTP_TLS=off", "SMTP_LOGIN SMTP_TLS"),
+  )
+  with_settings(changes.words().list(), () => {
+    message = refusal(2)
+    expect named.words().all(name => message.contains(name)) and Peers.holds.is_empty()
+    expect not names_code(message) and not message.contains("SUPPLIER_TOKEN")
+  })
+}
+
 test "a mistake in the company's file is named, and no hold is placed" {
   (right, wrong, named) = each(
     ("185.50", "-185.50", "labor_per_square"),

@@ -30,7 +30,7 @@ FakeSupplier is Peers {
 
 with scenarios, Peers = FakeSupplier {}
 
-// Each of `changes` sets one environment variable, as "NAME=value".
+// Each of `changes` sets one environment variable, as "NAME=value", or unsets it, as "NAME".
 fn with_settings(changes: [Str], scene: fn()) {
   usual: List<Text> = [
     "SUPPLIER_URL={peer_address("supplier")}",
@@ -38,7 +38,7 @@ fn with_settings(changes: [Str], scene: fn()) {
     "SMTP={mail_relay_address("smtp")}",
     "TZ=CST6CDT,M3.2.0,M11.1.0",
   ]
-  var variables = copy changes
+  var variables = changes.filter(change => change.has('='))
   for setting in usual {
     if not changes.any(change => change.cut('=').0 == setting.cut('=').0) {
       variables.push(setting)
@@ -290,6 +290,91 @@ test "a setting that would send something unencrypted is named, and no function 
     message = refusal(2)
     expect named.words().all(name => message.contains(name)) and Peers.holds.is_empty()
     expect not names_code(message) and not message.contains("SUPPLIER_TOKEN")
+  })
+}
+
+// Every token and password here has the word "placeholder". A change that isn't `is_wrong` by
+// itself can still clash with another.
+table Change             | setting: Str                              | is_wrong: Bool {
+  no_url                 | "SUPPLIER_URL"                            | true
+  not_a_url              | "SUPPLIER_URL=nowhere"                    | true
+  url_with_login         | "SUPPLIER_URL=https://ann:placeholder@supplier.example" | true
+  url_with_dots          | "SUPPLIER_URL=https://supplier.example/a/../b" | true
+  remote_http            | "SUPPLIER_URL=http://supplier.example/?key=placeholder" | true
+  remote_https           | "SUPPLIER_URL=https://supplier.example"   | false
+  no_token               | "SUPPLIER_TOKEN"                          | true
+  empty_token            | "SUPPLIER_TOKEN="                         | true
+  token_with_scheme      | "SUPPLIER_TOKEN=Bearer placeholder-token" | true
+  token_with_space       | "SUPPLIER_TOKEN=placeholder-token "       | true
+  no_relay               | "SMTP"                                    | true
+  log_relay              | "SMTP=log"                                | true
+  relay_with_login       | "SMTP=ann:placeholder@mail.example:25"    | true
+  remote_relay           | "SMTP=mail.example:25"                    | false
+  unclear_tls            | "SMTP_TLS=maybe"                          | true
+  tls_on                 | "SMTP_TLS=on"                             | false
+  tls_off                | "SMTP_TLS=off"                            | false
+  login_without_host     | "SMTP_LOGIN=ann:placeholder"              | true
+  login_without_password | "SMTP_LOGIN=ann:@127.0.0.1"               | true
+  local_login            | "SMTP_LOGIN=ann:placeholder@127.0.0.1"    | false
+  remote_login           | "SMTP_LOGIN=ann:placeholder@mail.example" | false
+  unknown_zone           | "TZ=Mars/Olympus"                         | true
+  no_zone                | "TZ"                                      | false
+}
+
+fn Change.variable(self) -> Str { @setting.cut('=').0 }
+
+// What README.md says that each setting needs.
+table readme_terms(variable: Str) -> Str {
+  "SUPPLIER_URL"   => "https"
+  "SUPPLIER_TOKEN" => "bearer token"
+  "SMTP"           => "HOST:PORT"
+  "SMTP_TLS"       => "on this machine"
+  "SMTP_LOGIN"     => "user:password@HOST"
+  else             => "America/Chicago"
+}
+
+// Gives each setting that would have to change, and words that its message needs.
+fn faults_of(changes: [Change]) -> List<(Text, Text)> {
+  var faults = List<(Text, Text)>()
+  for change in changes {
+    if change.is_wrong {
+      faults.push((change.variable(), readme_terms(change.variable())))
+    }
+  }
+
+  is_remote = changes.has(:remote_relay)
+  if changes.has(if is_remote { :local_login } else { :remote_login }) {
+    faults.push(("SMTP_LOGIN", readme_terms("SMTP_LOGIN")))
+  }
+
+  if changes.has(:tls_off) {
+    if is_remote { faults.push(("SMTP_TLS", readme_terms("SMTP_TLS"))) }
+    if changes.any(change => change.variable() == "SMTP_LOGIN") {
+      faults.push(("SMTP_LOGIN", "SMTP_TLS"))
+    }
+  }
+
+  faults
+}
+
+test "settings are refused just if one is wrong, and the message says which and what it needs" {
+  first = each(Change.all)
+  second = each(Change.all.filter(other => other == first or other.variable() > first.variable()))
+  changes: List<Change> = if first == second { [first] } else { [first, second] }
+  faults = faults_of(changes)
+  with_settings(changes.map(change => change.setting), () => {
+    if faults.is_empty() {
+      is_unreachable = changes.has(:remote_https) or changes.has(:remote_relay)
+      expect run_send().exit_code == if is_unreachable { 3 } else { 0 }
+      return
+    }
+
+    message = refusal(2)
+    expect not names_code(message) and not message.contains("placeholder")
+    expect faults.any(
+      ((name, needs)) => message.starts_with("roofquote: {name} ") and message.contains(needs)
+    )
+    expect Peers.holds.is_empty()
   })
 }
 

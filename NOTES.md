@@ -37,8 +37,8 @@ None.
   under one name, or when its zone's name means another offset to a homeowner in the United States, as
   with `TZ=EST-5`, `TZ=UTC-5` and China's CST. A name from elsewhere, such as CET, is taken on trust.
 - An expiry with no offset from UTC isn't guessed at, and its hold isn't quoted.
-- `SMTP_TLS=off` is refused for a relay on another machine, and with a login.
-- `SUPPLIER_URL` has to be https, unless the supplier is on this machine.
+- A refusal of a setting names the setting to change, and says what it needs in README.md's terms. It
+  never names a function, or shows a setting's value. If several are wrong, only one is named.
 - A call for a hold is tried up to three times, for 10 seconds each, and the last answer counts. An
   email is tried once, for 15 minutes at most.
 - If `send` can't print that the quote went, it says so on standard error, and still ends with 0.

@@ -115,25 +115,54 @@ fn print_takeoff(job_file: cli.File) {
   Console.print(report.trim_end())
 }
 
-fn configured_relay() -> mail.Relay {
-  // The library also takes SMTP=log. It would only print the email, and we'd report it as sent.
-  if settings.peer("SMTP") is none { fail settings.invalid("SMTP", "must be a relay's HOST:PORT") }
+// The libraries' own messages are for programmers, so each refusal of a setting has one of these.
+// They're fixed texts, which can't show the token or the password.
+table BadSetting     | message: Str {
+  supplier_url       | "SUPPLIER_URL has to be the supplier's server, as https://HOST or https://HOST:PORT, in ASCII, with no spaces, login or #, and no . or .. in its path"
+  remote_http        | "SUPPLIER_URL has to be https, unless the supplier's server is on this machine"
+  supplier_token     | "SUPPLIER_TOKEN has to be the supplier's bearer token alone, without \"Bearer\", spaces around it or control characters, and at most 16,384 bytes of UTF-8"
+  smtp               | "SMTP has to be the mail relay, as HOST:PORT, with no spaces"
+  smtp_tls           | "SMTP_TLS has to be unset, or off for a relay on this machine that has no TLS"
+  remote_without_tls | "SMTP_TLS can't be off, since a relay without TLS has to be on this machine. Unset it, or set SMTP to localhost:PORT"
+  smtp_login         | "SMTP_LOGIN has to be user:password@HOST, where HOST is the host in SMTP, without its port"
+  login_without_tls  | "SMTP_LOGIN can't be sent to a relay without TLS. Unset SMTP_TLS, or unset SMTP_LOGIN if the relay needs no login"
+  time_zone          | "TZ has to be a time zone that this machine has, such as America/Chicago"
+}
 
-  relay = if settings.bool("SMTP_TLS") else true {
-    mail.relay("SMTP")
+fn configured_supplier() -> Supplier fails BadSetting {
+  // The address is checked by itself first, so that only the token can be at fault after that.
+  url = (settings.url("SUPPLIER_URL") catch _ { none }) else fail BadSetting.supplier_url
+  _ = web.site(url) catch _ { fail BadSetting.supplier_url }
+  _ = web.origin_for_secrets(url) catch _ { fail BadSetting.remote_http }
+
+  api = web.from_env(url: "SUPPLIER_URL", bearer: "SUPPLIER_TOKEN") catch _ {
+    fail BadSetting.supplier_token
+  }
+
+  Supplier(api)
+}
+
+fn configured_relay() -> mail.Relay fails BadSetting {
+  // The library also takes SMTP=log. It would only print the email, and we'd report it as sent.
+  if (settings.peer("SMTP") catch _ { none }) is none { fail BadSetting.smtp }
+
+  has_tls = (settings.bool("SMTP_TLS") catch _ { fail BadSetting.smtp_tls }) else true
+  relay = if has_tls {
+    mail.relay("SMTP") catch _ { fail BadSetting.smtp }
   } else {
-    mail.relay_plain("SMTP")
+    mail.relay_plain("SMTP") catch _ { fail BadSetting.remote_without_tls }
   }
 
   if not settings.has("SMTP_LOGIN") { return relay }
+  if not has_tls { fail BadSetting.login_without_tls }
 
-  relay.with_login_from_env("SMTP_LOGIN") catch e { fail settings.invalid("SMTP_LOGIN", "{e}") }
+  relay.with_login_from_env("SMTP_LOGIN") catch _ { fail BadSetting.smtp_login }
 }
 
-fn configured_issuer(company: Company) -> Issuer {
-  api = web.from_env(url: "SUPPLIER_URL", bearer: "SUPPLIER_TOKEN")
-  local = zone.local(system.time_zone())
-  Issuer { company, supplier: Supplier(api), relay: configured_relay(), local }
+fn configured_issuer(company: Company) -> Issuer fails BadSetting {
+  supplier = configured_supplier()
+  local = zone.local(system.time_zone()) catch _ { fail BadSetting.time_zone }
+  Issuer { company, supplier, relay: configured_relay(), local }
 }
 
 fn not_sent(problem: Problem, why: Str) -> Failure {
@@ -168,8 +197,8 @@ fn send_quote(job_file: cli.File, company_file: cli.File) {
   // Every file and setting is checked first, so that a mistake in one doesn't waste a hold.
   job = read_json<Job>(job_file)
   company = read_json<Company>(company_file)
-  issuer = configured_issuer(company) catch e {
-    fail Failure { problem: :bad_input, message: "{e}" }
+  issuer = configured_issuer(company) catch bad {
+    fail Failure { problem: :bad_input, message: bad.message }
   }
 
   sent = issuer.issue(job) catch e {

@@ -15,6 +15,7 @@ None.
 7. No homeowner is quoted $0.00 for shingles or underlayment.
 8. A live hold that lists each of the job's products once, with enough of it and at a cent or more, is
    quoted, unless the total is too large to count.
+9. The supplier is asked for exactly what the job needs, for my number of days.
 
 ## Other rules
 - The supplier's API is the one that README.md gives.

@@ -22,6 +22,18 @@ data Refusal is Json { reason: Text } where not reason.is_blank()
 
 // Every attempt has the same idempotency key, so a lost reply doesn't lead to a second hold.
 pub fn Supplier.place_hold(self, order: Order, days: Positive) -> Hold {
+  // Every try asks for just the order's two items, for that many days, and nothing else is sent.
+  claim before web.Http.send(_, _, request) {
+    request.method == "POST"
+      and request.body is :json(written)
+      and json.try_decode<HoldRequest>(written) is some(asked)
+      and asked.items == [order.shingles, order.underlayment]
+      and asked.days == days
+  }
+
+  claim before web.Client.send(_, path, _) { path == "/holds" }
+  claim never uses network except [web.Client.send]
+
   // A hold is only ever what the supplier's server sent as it granted one.
   claim if succeeds {
     last web.Client.send returned :response(reply)

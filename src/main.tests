@@ -397,6 +397,58 @@ test "a quote that's too large to count isn't sent" {
   })
 }
 
+// ## A large job
+
+const barn_json = """
+  \{"homeowner": \{"name": "Homeowner", "email": "owner@home.example"\}, "address": "1 Farm Lane",
+    "shingles": \{"sku": "TL-30"\}, "underlayment": \{"sku": "FELT-15", "squares_per_roll": 4\},
+    "planes": [\{"name": "Barn", "plan_area": 30000, "pitch": 6\}]\}
+  """
+
+test "a barn is measured in thousands" {
+  with_tool(() => {
+    write_file("job.json", barn_json)
+    expect run_command("measure job.json") == CommandResult {
+      stdout: """
+        Plane  Plan sq ft  Pitch  Multiplier  Waste  Squares  Bundles
+        Barn    30,000.00   6/12      1.1180    10%      369    1,107
+        Total                                            369    1,107
+
+        Underlayment: 93 rolls
+
+        """,
+    }
+  })
+}
+
+test "the supplier is asked for all that a barn needs, for the company's number of days" {
+  days = each(30, 1, 366, Int.max_value())
+  with_tool(() => {
+    write_file("job.json", barn_json)
+    write_file("company.json", company_json.replace(`"hold_days": 4`, "\"hold_days\": {days}"))
+    set_peer_behavior("supplier", Behavior { response: :status(422) })
+    since = checkpoint()
+    _ = refusal(1)
+
+    items = `[{"sku":"TL-30","quantity":1107},{"sku":"FELT-15","quantity":93}]`
+    expect since.outgoing_calls("POST") is [request]
+      and request.body == `{"items":` + items + `,"days":` + "{days}" + `}`
+  })
+}
+
+test "with no settings, SUPPLIER_URL is named, unless the company's file has a mistake" {
+  (terms, named) = each(
+    (`185.5, "hold_days": 30`, "SUPPLIER_URL"),
+    ("0", "SUPPLIER_URL"),
+    ("-0.01", "labor_per_square"),
+  )
+  with_settings(["SUPPLIER_URL", "SUPPLIER_TOKEN", "SMTP", "TZ"], () => {
+    write_file("job.json", barn_json)
+    write_file("company.json", company_json.replace("185.50,\n  \"hold_days\": 4", terms))
+    expect refusal(2).contains(named)
+  })
+}
+
 // ## Failures and races
 
 fn is_quote_for(email: OutgoingCall, hold: Hold) -> Bool {

@@ -12,9 +12,8 @@ type Outcome = held(Hold) | failed(HoldFailure)
 data Exchange { outcome: Outcome, requests: List<Text> }
 
 // Asks for a hold from a supplier that answers each request with the next of these replies.
-fn ask(replies: [List<Step>]) -> Exchange {
+fn ask_for(order: Order, days: Positive, replies: [List<Step>]) -> Exchange {
   supplier = Supplier(web.Client { site: web.site("http://supplier:80") })
-  order = quote.order_for(sample_job())
   var requests = List<Text>()
   run = with_peers(
     5m,
@@ -24,11 +23,13 @@ fn ask(replies: [List<Step>]) -> Exchange {
       requests.push(test_peers.read_http_message(edit received) else return [])
       replies[requests.size - 1]
     },
-    () => Outcome.held(supplier.place_hold(order, 4)) catch e { Outcome.failed(e) },
+    () => Outcome.held(supplier.place_hold(order, days)) catch e { Outcome.failed(e) },
   )
   expect requests.size == replies.size
   Exchange { outcome: run.result else panic("the call never ended"), requests }
 }
+
+fn ask(replies: [List<Step>]) -> Exchange { ask_for(quote.order_for(sample_job()), 4, replies) }
 
 fn grant(after_ms: Int) -> List<Step> {
   response_steps(after_ms, 201, json.encode(sample_hold(friday)))
@@ -41,6 +42,21 @@ test "a hold is asked for the job's bundles and rolls" {
   expect exchange.requests[0].ends_with(
     `{"items":[{"sku":"ARCH-SLATE","quantity":72},{"sku":"SYN-10","quantity":3}],"days":4}`
   )
+}
+
+fn item_json(item: Item) -> Text {
+  `{"sku":` + json.encode(item.sku) + `,"quantity":` + "{item.quantity}" + `}`
+}
+
+// The claim on `place_hold` reads the request back as a HoldRequest, so it wouldn't notice a change
+// to that type's fields.
+test "any order is written as README.md shows, on every try" (order: Order, days: Positive) {
+  items = "[{item_json(order.shingles)},{item_json(order.underlayment)}]"
+  expected = `{"items":` + items + `,"days":` + "{days}" + `}`
+  exchange = ask_for(order, days, [response_steps(5, 503, ""), grant(5)])
+  for request in exchange.requests {
+    expect request.starts_with("POST /holds ") and request.cut_text("\r\n\r\n").1 == expected
+  }
 }
 
 test "a hold can be granted with a 200 too" {

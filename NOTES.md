@@ -13,8 +13,8 @@ None.
 5. No quote is emailed at or after its hold's expiry, and each one states that expiry, never a later one.
 6. I'm never told that a quote wasn't sent when it may have been, or that it was when it wasn't.
 7. No homeowner is quoted $0.00 for shingles or underlayment.
-8. A live hold that lists each of the job's products once, with enough of it and at a cent or more, is
-   quoted, unless the total is too large to count.
+8. A hold that lists each of the job's products once, with enough of it and at a cent or more, is
+   quoted, unless it has 16 minutes or less left or the total is too large to count.
 9. The supplier is asked for exactly what the job needs, for my number of days.
 
 ## Other rules

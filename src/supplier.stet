@@ -22,7 +22,7 @@ data Refusal is Json { reason: Text } where not reason.is_blank()
 
 // Every attempt has the same idempotency key, so a lost reply doesn't lead to a second hold.
 pub fn Supplier.place_hold(self, order: Order, days: Positive) -> Hold {
-  // Every try asks for just the order's two items, for that many days, and nothing else is sent.
+  // Every try asks for just the order's two items, for that many days, and no other call is made.
   claim before web.Http.send(_, _, request) {
     request.method == "POST"
       and request.body is :json(written)

@@ -1,33 +1,51 @@
 # Notes
 
 ## Open questions
-None.
+- Does "a tax of 0 has no line" also mean a rate above 0 whose tax rounds to $0.00? For now it does,
+  so the email has a line for tax just when there's a cent or more to pay.
 
 ## Rules that must always hold
 1. I never run short of shingles. A plane's bundles are its plan area, times its pitch multiplier,
    times one plus its waste, rounded up to a third of a square, and never less than that product.
-2. The quote's total is the exact sum of its line items, in cents.
-3. The homeowner is quoted the prices that the supplier holds, for all that their roof needs, and
-   labor at my rate. The quote goes to nobody else.
+2. The quote's total is the exact sum of the lines that the homeowner sees, in cents.
+3. The homeowner is quoted all that their roof needs, at the held prices plus my markup, with labor,
+   charges and tax at my rates. The quote goes to nobody else.
 4. No quote is emailed before a price hold has been placed for it.
 5. No quote is emailed at or after its hold's expiry, and each one states that expiry, never a later one.
 6. I'm never told that a quote wasn't sent when it may have been, or that it was when it wasn't.
-7. No homeowner is quoted $0.00 for shingles or underlayment.
-8. A hold that lists each of the job's products once, with enough of it and at a cent or more, is
+7. No homeowner is quoted $0.00 for a material.
+8. A hold that lists each of the job's SKUs once, with enough of it and at a cent or more, is
    quoted, unless it has 16 minutes or less left or the total is too large to count.
 9. The supplier is asked for exactly what the job needs, for my number of days.
+10. No material is quoted unless the hold covers all of it, and none for less than its held price.
+11. A preview emails nobody, and shows just the text that `send` would email under the same hold.
 
 ## Other rules
 - The supplier's API is the one that README.md gives.
 - A multiplier is the slope's length over its run, to the nearest ten-thousandth. Waste is 10% for a
   plain plane, 15% with one of valleys, hips and dormers, and 20% with two or three.
 - Each plane is rounded up to whole bundles by itself, three to a square.
-- Underlayment and labor are for the squares of shingles, so they include waste and rounding.
-- A quote has no tax or markup, and materials are at the supplier's held prices.
-- A supplier's 0 means that it has no price. If a hold gives 0 for one of the job's products, the
-  message names that SKU (the shingles', if both are 0), whatever else is wrong with its items or its
-  expiry. A 0 on any other item doesn't matter, and a labor rate of 0 is allowed.
-- A hold that lists a SKU twice isn't quoted, and a job's two SKUs have to differ.
+- Underlayment, labor and a `per_square` charge are for the planes' squares of shingles, so they
+  include waste and rounding, but no accessory. Labor and each such charge go to the nearest cent.
+- The materials are the shingles, the underlayment and the accessories. An accessory's feet become
+  the fewest whole units that reach them, with no waste.
+- An accessory may share a SKU with any other material, but the shingles' and the underlayment's have
+  to differ. Each material is rounded up by itself, and has its own line.
+- One hold covers all the materials. The supplier is asked for each SKU once, for the sum, in order
+  of first mention. A hold that has less than a sum, or lists one of those SKUs twice, isn't quoted.
+- A supplier's 0 means that it has no price. If a hold gives 0 for one of the job's SKUs, the message
+  names it (the first in the request, if several are 0), whatever else is wrong with its items or its
+  expiry. A 0 on any other item doesn't matter, and a labor rate or a charge of 0 is allowed.
+- A material's unit price is its held price plus the markup, to the nearest cent, and its line is its
+  quantity times that. Labor and charges aren't marked up.
+- Tax is on the sum of the materials' lines, rounded once. Half a cent goes up, here and in markup.
+- The email's lines are shingles, underlayment, accessories, labor, charges and tax, with each list in
+  the job's order. A tax of 0 has no line, and its rate has no trailing zeros.
+- The email never states my markup, or a held price beside mine. With a markup above 0, it says "We
+  are holding" these prices, and not "Our supplier is holding".
+- `preview` places a hold and checks it as `send` does, with the same exit codes and messages. It
+  ignores the three mail settings, and prints nothing on standard output if it fails.
+- A preview's cost is the quoted quantities at the held prices, without tax.
 - An email is sent when the relay gets its last line. That line can't be recalled, so a hold needs
   more than 16 minutes left. That margin is enough, though a relay that stalls for longer can still
   get the email after the expiry, when the tool has ended with 4.
@@ -40,11 +58,13 @@ None.
 - An expiry with no offset from UTC isn't guessed at, and its hold isn't quoted.
 - A refusal of a setting names the setting to change, and says what it needs in README.md's terms. It
   never names a function, or shows a setting's value. If several are wrong, only one is named.
+- A failed login or certificate is a server's failure, and not a wrong setting.
 - A call for a hold is tried up to three times, for 10 seconds each, and the last answer counts. An
   email is tried once, for 15 minutes at most.
 - If `send` can't print that the quote went, it says so on standard error, and still ends with 0.
-- Each `send` of a job places a new hold and sends a new email.
+- Each `send` of a job places a new hold and sends a new email, even after a preview.
 - A hold that isn't quoted is left to expire.
 - An unknown field in a job or a company's file is refused, so that a misspelling can't lower a quote.
+  So is a null.
 - Email addresses have to be ASCII. Names and street addresses can be in any script, but
   can't have the invisible marks that set the direction of text.

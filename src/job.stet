@@ -16,10 +16,27 @@ pub data Contact is Json { name: Line, email: Email }
 pub data Shingles is Json { sku: Line }
 pub data Underlayment is Json { sku: Line, squares_per_roll: Positive }
 
+pub type Feet = Decimal(2)
+pub type Length = Feet where it > 0, "must be more than 0"
+
+// Another material, which is either counted or measured.
+pub data Accessory {
+  name: Line,
+  sku: Line,
+  quantity: Positive? = none,
+  feet: Length? = none,
+  feet_per_unit: Length? = none,
+}
+  where (quantity is none) != (feet is none) and (feet is none) == (feet_per_unit is none),
+    "needs either a quantity, or both feet and feet_per_unit"
+
+pub Accessory is Json { null_is_none = false }
+
 pub data Job is Json {
   homeowner: Contact,
   address: Line,
   shingles: Shingles,
   underlayment: Underlayment,
   planes: Planes,
+  accessories: List<Accessory> = [],
 } where shingles.sku != underlayment.sku, "shingles and underlayment need different SKUs"

@@ -7,7 +7,7 @@ import server/scenarios {
   mail_relay_address, peer_address, run_command, set_peer, set_peer_behavior, wait, write_file,
 }
 import ./hold { HeldItem, Hold, Price }
-import ./samples { company_json, job_json, sample_hold }
+import ./samples { company_json, job_json, porch_json, sample_hold, whole_job_json }
 
 // `holds` has each hold that was placed, by its idempotency key.
 shared type FakeSupplier { holds: Map<Text, Hold> = Map() }
@@ -90,6 +90,93 @@ test "a mistake in a job is refused by name" {
     run = run_command("measure job.json")
     expect run.exit_code == 2 and run.stdout == "" and run.stderr.contains(mistake.named)
   })
+}
+
+test "measure lists the accessories after the underlayment" {
+  with_tool(() => {
+    plain = run_command("measure job.json").stdout
+    write_file("job.json", whole_job_json)
+    expect run_command("measure job.json") == CommandResult {
+      stdout: plain + """
+        Ridge cap (RC-25): 3
+        Eave drip edge (DE-10): 13
+        Pipe boots (BOOT-3): 2
+        Rake drip edge (DE-10): 9
+
+        """,
+    }
+  })
+}
+
+test "feet become the fewest units that reach them, and accessories add no squares" {
+  accessories = [
+    `{"name": "Exact", "sku": "RC-25", "feet": 75, "feet_per_unit": 25}`,
+    `{"name": "Just over", "sku": "RC-25", "feet": 75.01, "feet_per_unit": 25}`,
+    `{"name": "Sliver", "sku": "RC-25", "feet": 0.01, "feet_per_unit": 25}`,
+    `{"name": "Hip cap", "sku": "HC-33", "feet": 99.9, "feet_per_unit": 33.3}`,
+    `{"name": "Starter", "sku": "ARCH-SLATE", "quantity": 2}`,
+    `{"name": "Cap nails", "sku": "CN-1", "quantity": 1200}`,
+  ]
+  with_tool(() => {
+    write_file("job.json", porch_json("\"accessories\": [{accessories.join(", ")}]"))
+    expect run_command("measure job.json") == CommandResult {
+      stdout: """
+        Plane  Plan sq ft  Pitch  Multiplier  Waste  Squares  Bundles
+        Porch      100.00   4/12      1.0541    10%    1 1/3        4
+        Total                                          1 1/3        4
+
+        Underlayment: 1 roll
+        Exact (RC-25): 3
+        Just over (RC-25): 4
+        Sliver (RC-25): 1
+        Hip cap (HC-33): 3
+        Starter (ARCH-SLATE): 2
+        Cap nails (CN-1): 1,200
+
+        """,
+    }
+  })
+}
+
+// Expects each command to refuse a job with these fields, and to say where the mistake is.
+fn expect_job_refused(fields: Str, named: Str) {
+  with_tool(() => {
+    write_file("job.json", porch_json(fields))
+    for command in ["measure job.json", "send job.json --company company.json"] {
+      run = run_command(command)
+      expect run.exit_code == 2 and run.stdout == "" and run.stderr.contains(named)
+    }
+
+    expect Peers.holds.is_empty()
+  })
+}
+
+test "an accessory needs either a quantity or both lengths, all more than 0" {
+  (amounts, named) = each(
+    ("", "accessories[0]"),
+    (`, "feet": 62.5`, "accessories[0]"),
+    (`, "feet_per_unit": 25`, "accessories[0]"),
+    (`, "quantity": 3, "feet": 62.5`, "accessories[0]"),
+    (`, "quantity": 3, "feet_per_unit": 25`, "accessories[0]"),
+    (`, "quantity": 3, "feet": 62.5, "feet_per_unit": 25`, "accessories[0]"),
+    (`, "quantity": 0`, "accessories[0].quantity"),
+    (`, "quantity": 2.5`, "accessories[0].quantity"),
+    (`, "quantity": null, "feet": 62.5, "feet_per_unit": 25`, "accessories[0].quantity"),
+    (`, "feet": 0, "feet_per_unit": 25`, "accessories[0].feet"),
+    (`, "feet": 62.501, "feet_per_unit": 25`, "accessories[0].feet"),
+    (`, "feet": 62.5, "feet_per_unit": 0`, "accessories[0].feet_per_unit"),
+    (`, "quantity": 3, "waste": 10`, "accessories[0]"),
+  )
+  expect_job_refused(`"accessories": [{"name": "Ridge cap", "sku": "RC-25"` + amounts + `}]`, named)
+}
+
+test "an accessory's name and SKU have to fit in one line" {
+  (labels, named) = each(
+    (`"name": "Cap\nTotal: $1.00", "sku": "RC-25"`, "accessories[0].name"),
+    (`"name": "Ridge cap", "sku": " "`, "accessories[0].sku"),
+    (`"name": "Ridge cap"`, "accessories[0]"),
+  )
+  expect_job_refused(`"accessories": [{"quantity": 3, ` + labels + `}]`, named)
 }
 
 test "a missing job is refused" {

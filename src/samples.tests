@@ -5,7 +5,14 @@ import ./hold { HeldItem, Hold }
 import ./job { Job }
 
 pub const job_json: Str = embed "../example/job.json"
+pub const whole_job_json: Str = embed "../example/whole_job.json"
 pub const company_json: Str = embed "../example/company.json"
+
+// A job with the example's products, one small plane and these other fields.
+pub fn porch_json(fields: Str) -> Text {
+  planes = `"planes": [{"name": "Porch", "plan_area": 100, "pitch": 4}], `
+  job_json.cut_text(`"planes"`).0 + planes + fields + `}`
+}
 
 pub fn sample_job() -> Job {
   json.decode_strict<Job>(job_json) catch e { panic("{e}") }

@@ -1,6 +1,6 @@
 // The takeoff, which is a roofer's list of how much material a job needs.
 import unicode
-import ./job { Job, Positive }
+import ./job { Accessory, Job, Positive }
 import ./roof
 
 pub data Takeoff { bundles: Positive, rolls: Positive }
@@ -20,6 +20,25 @@ pub fn measure(job: Job) -> Takeoff {
   bundles = Int.of(sum) else fail TooLarge {}
   squares = bundles.ceil_div(roof.bundles_per_square)
   Takeoff { bundles, rolls: squares.ceil_div(job.underlayment.squares_per_roll) }
+}
+
+// It's the quantity that was given, or else the fewest units that reach the feet.
+pub spec fn is_count_of(count: Int, accessory: Accessory) -> Bool {
+  match (accessory.feet, accessory.feet_per_unit) {
+    (some(feet), some(per_unit)) =>
+      (count - 1) * per_unit.units < feet.units <= count * per_unit.units
+    else => accessory.quantity is some(quantity) and count == quantity
+  }
+}
+
+pub fn count_of(accessory: Accessory) -> Positive {
+  claim is_count_of(result, accessory)
+  claim never panics
+
+  match (accessory.feet, accessory.feet_per_unit) {
+    (some(feet), some(per_unit)) => feet.units.ceil_div(per_unit.units)
+    else => accessory.quantity else panic("an accessory with no feet has a quantity")
+  }
 }
 
 // Gives a number of bundles as squares, such as "24 1/3".
@@ -53,5 +72,10 @@ pub fn report(job: Job) -> Text {
   rows.push(["Total", "", "", "", "", squares_text(takeoff.bundles), takeoff.bundles.with_commas()])
 
   planes = unicode.format_table(rows, [:left, :right, :right, :right, :right, :right, :right])
-  "{planes}\nUnderlayment: {takeoff.rolls.with_noun("roll", "rolls")}\n"
+  var text = "{planes}\nUnderlayment: {takeoff.rolls.with_noun("roll", "rolls")}\n"
+  for accessory in job.accessories {
+    text.add("{accessory.name} ({accessory.sku}): {count_of(accessory).with_commas()}\n")
+  }
+
+  text
 }

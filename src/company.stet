@@ -1,6 +1,6 @@
 // The roofer's own details, which are the same from one job to the next.
 import json { Json }
-import ./hold { Price }
 import ./job { Contact, Positive }
+import ./money { Price }
 
 pub data Company is Json { sender: Contact, labor_per_square: Price, hold_days: Positive = 3 }

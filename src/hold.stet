@@ -1,9 +1,7 @@
 // A price hold, which is the supplier's promise to sell some items at fixed prices for a time.
 import json { Json }
 import ./job { Line, Positive }
-
-pub type Usd = Decimal(2)
-pub type Price = Usd where it >= 0, "can't be negative"
+import ./money { Price, Usd }
 
 pub data Item is Json { sku: Line, quantity: Positive }
 pub data HeldItem is Json { sku: Line, quantity: Positive, unit_price: Price }

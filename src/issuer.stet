@@ -6,6 +6,7 @@ import ./company { Company }
 import ./hold { Hold }
 import ./job { Job }
 import ./letter
+import ./order { order_for }
 import ./quote { Quote }
 import ./supplier { Supplier }
 
@@ -60,7 +61,7 @@ fn send_while_held(relay: mail.Relay, take message: smtp.Mail, hold: Hold) fails
 }
 
 pub fn Issuer.issue(self, job: Job) -> Quote {
-  order = quote.order_for(job)
+  order = order_for(job)
   hold = @supplier.place_hold(order, @company.hold_days)
   priced = quote.price(order, hold, @company.labor_per_square)
   message = letter.compose(priced, job, @company.sender, @local)

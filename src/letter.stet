@@ -1,8 +1,8 @@
 // The email that gives the homeowner a quote.
 import smtp
 import zone { Zone }
-import ./hold { Usd }
 import ./job { Contact, Job }
+import ./money { Usd }
 import ./quote { LineItem, Quote }
 import ./takeoff
 

@@ -6,7 +6,8 @@ import server/scenarios {
   Behavior, CommandResult, FakeResponse, OutgoingCall, PeerRequest, Peers, checkpoint,
   mail_relay_address, peer_address, run_command, set_peer, set_peer_behavior, wait, write_file,
 }
-import ./hold { HeldItem, Hold, Price }
+import ./hold { HeldItem, Hold }
+import ./money { Price }
 import ./samples { company_json, job_json, porch_json, sample_hold, whole_job_json }
 
 // `holds` has each hold that was placed, by its idempotency key.

@@ -1,4 +1,5 @@
 import ./hold { HeldItem }
+import ./order { order_for }
 import ./samples { sample_hold, sample_job }
 
 fn price_sample(change: fn(edit List<HeldItem>)) -> Quote {

@@ -4,7 +4,7 @@ import uuid
 import web
 import ./hold { Hold, Item }
 import ./job { Positive }
-import ./quote { Order }
+import ./order { Order }
 
 pub type Supplier { api: web.Client }
 

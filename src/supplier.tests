@@ -2,6 +2,7 @@
 import client
 import fake_net
 import test_peers { Step, response_steps, with_peers }
+import ./order { order_for }
 import ./samples { sample_hold, sample_job }
 
 with fake_net, Http = client.new_pool(quiet: true)
@@ -29,7 +30,7 @@ fn ask_for(order: Order, days: Positive, replies: [List<Step>]) -> Exchange {
   Exchange { outcome: run.result else panic("the call never ended"), requests }
 }
 
-fn ask(replies: [List<Step>]) -> Exchange { ask_for(quote.order_for(sample_job()), 4, replies) }
+fn ask(replies: [List<Step>]) -> Exchange { ask_for(order_for(sample_job()), 4, replies) }
 
 fn grant(after_ms: Int) -> List<Step> {
   response_steps(after_ms, 201, json.encode(sample_hold(friday)))

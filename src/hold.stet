@@ -1,33 +1,43 @@
 // A price hold, which is the supplier's promise to sell some items at fixed prices for a time.
 import json { Json }
 import ./job { Line, Positive }
-import ./money { Price, Usd }
+import ./money { Price }
 
 pub data Item is Json { sku: Line, quantity: Positive }
 pub data HeldItem is Json { sku: Line, quantity: Positive, unit_price: Price }
 pub data Hold is Json { id: Line, expires_at: Moment, items: List<HeldItem> }
 
-pub spec fn Hold.promises(self, item: Item, price: Usd) -> Bool {
-  @items.any(
-    held => held.sku == item.sku and held.quantity >= item.quantity and held.unit_price == price
-  )
+// The hold lists the SKU just once, and holds at least that many.
+pub spec fn Hold.covers(self, sku: Str, quantity: Int) -> Bool {
+  @items.count(held => held.sku == sku) == 1
+    and @items.any(held => held.sku == sku and held.quantity >= quantity)
+}
+
+// The price in cents of a SKU that the hold lists once.
+pub spec fn Hold.cents_for(self, sku: Str) -> Int {
+  @items.first_where(held => held.sku == sku)?.unit_price.units else 0
+}
+
+// A hold's items by SKU, so that a long order doesn't search the whole hold for each material.
+pub type PriceList { pub readonly hold: read Hold, by_sku: Map<Line, List<HeldItem>> }
+
+pub fn Hold.price_list(self) -> PriceList {
+  PriceList { hold: self, by_sku: @items.group_by(held => held.sku) }
 }
 
 // Returns none unless the hold lists the item just once, and holds enough of it.
-pub fn Hold.price_of(self, item: Item) -> Price? {
-  claim if result is some(price) { @promises(item, price) }
-  claim (result is not none)
-    == (@items.count(held => held.sku == item.sku) == 1
-      and @items.any(held => held.sku == item.sku and held.quantity >= item.quantity))
+pub fn PriceList.price_of(self, item: Item) -> Price? {
+  claim if result is some(price) { price.units == @hold.cents_for(item.sku) }
+  claim (result is not none) == @hold.covers(item.sku, item.quantity)
 
-  if @items.count(held => held.sku == item.sku) > 1 { return none }
-  found = try @items.first_where(held => held.sku == item.sku)
-  if found.quantity >= item.quantity { found.unit_price } else { none }
+  listed = try @by_sku.get(item.sku)
+  [held] = listed else return none
+  if held.quantity >= item.quantity { held.unit_price } else { none }
 }
 
 // A supplier's 0 means that it has no price.
-pub fn Hold.gives_zero_for(self, item: Item) -> Bool {
-  @items.any(held => held.sku == item.sku and held.unit_price == 0)
+pub fn PriceList.gives_zero_for(self, sku: Line) -> Bool {
+  @by_sku.get(sku) is some(listed) and listed.any(held => held.unit_price == 0)
 }
 
 // A relay has 15 minutes to take an email, which can't be recalled once its last line is written.

@@ -3,7 +3,7 @@ import smtp
 import zone { Zone }
 import ./job { Contact, Job }
 import ./money { Usd }
-import ./quote { LineItem, Quote }
+import ./quote { LineItem, MaterialLine, Quote }
 import ./takeoff
 
 pub fn dollars(amount: Usd) -> Text { "${amount.text().with_commas()}" }
@@ -55,27 +55,48 @@ fn mailbox(contact: Contact) -> smtp.Mailbox {
   smtp.Mailbox { name: contact.name, address }
 }
 
-fn line_text(label: Str, quantity: Str, line: LineItem) -> Text {
-  "{label}: {quantity} at {dollars(line.unit_price)} = {dollars(line.amount)}"
+// A line of the quote, which ends with its amount.
+data Row { label: Text, amount: Usd }
+
+fn material_row(line: MaterialLine) -> Row {
+  count = line.material.quantity
+  (name, quantity): (Text, Text) = match line.material.kind {
+    :shingles => ("Shingles", count.with_noun("bundle", "bundles"))
+    :underlayment => ("Underlayment", count.with_noun("roll", "rolls"))
+    :accessory(given) => (given, count.with_commas())
+  }
+
+  label = "{name} ({line.material.sku}): {quantity} at {dollars(line.unit_price)} ="
+  Row { label, amount: line.amount }
 }
 
-// The items aren't set in columns, since most mail programs use a proportional font.
-fn body(quote: Quote, job: Job, sender: Contact, local: Zone) -> Text {
-  shingles = quote.order.shingles
-  underlayment = quote.order.underlayment
-  bundles = shingles.quantity.with_noun("bundle", "bundles")
-  rolls = underlayment.quantity.with_noun("roll", "rolls")
-  unit = if shingles.quantity <= 3 { "square" } else { "squares" }
-  squares = "{takeoff.squares_text(shingles.quantity)} {unit}"
+fn labor_row(line: LineItem, bundles: Int) -> Row {
+  unit = if bundles <= 3 { "square" } else { "squares" }
+  label = "Labor: {takeoff.squares_text(bundles)} {unit} at {dollars(line.unit_price)} ="
+  Row { label, amount: line.amount }
+}
 
+fn rows(quote: Quote) -> List<Row> {
+  // The total is the exact sum of the lines that the homeowner sees.
+  claim result.sum(row => row.amount.units) == quote.total.units
+
+  var rows = quote.materials.map(material_row)
+  rows.push(labor_row(quote.labor, quote.order.bundles))
+  rows
+}
+
+// The rows aren't set in columns, since most mail programs use a proportional font.
+fn listing(quote: Quote) -> Text {
+  rows(quote).map(row => "{row.label} {dollars(row.amount)}").join("\n")
+}
+
+fn body(quote: Quote, job: Job, sender: Contact, local: Zone) -> Text {
   """
     Dear {job.homeowner.name},
 
     Here is our quote for the roof at {job.address}.
 
-    {line_text("Shingles ({shingles.sku})", bundles, quote.shingles)}
-    {line_text("Underlayment ({underlayment.sku})", rolls, quote.underlayment)}
-    {line_text("Labor", squares, quote.labor)}
+    {listing(quote)}
 
     Total: {dollars(quote.total)}
 
@@ -100,8 +121,9 @@ pub fn compose(quote: Quote, job: Job, sender: Contact, local: Zone) -> smtp.Mai
   claim result.to.size == 1 and is_mailbox_of(result.to[0], job.homeowner)
   claim result.cc.is_empty() and result.bcc.is_empty()
 
-  // It states the quote's total and its hold's expiry, and has no other version to show instead.
-  claim result.text.contains("Total: {dollars(quote.total)}\n")
+  // It states the quote's lines, their total and its hold's expiry, and has no other version to
+  // show instead.
+  claim result.text.contains("\n\n{listing(quote)}\n\nTotal: {dollars(quote.total)}\n")
   claim result.text.contains("expire on {time_text(quote.hold.expires_at, local)}.\n")
   claim result.html is none
 

@@ -14,6 +14,7 @@ import ./company { Company }
 import ./issuer { Issuer, Unsent }
 import ./job { Job }
 import ./letter
+import ./order
 import ./quote
 import ./supplier { HoldFailure, Supplier }
 import ./takeoff
@@ -40,10 +41,12 @@ claim before mail.try_send_smtp_if(_, _, _, _, _, _) {
 }
 
 // The supplier is asked to hold just what that job needs, for the company's number of days.
-claim before Supplier.place_hold(_, order, days) {
+claim before Supplier.place_hold(_, items, days) {
   last read_json<Job>(_) returned job
     and last read_json<Company>(_) returned company
-    and order.is_for(job)
+    and last order.order_for(_) returned needed
+    and needed.is_for(job)
+    and needed.adds_up_to(items)
     and days == company.hold_days
     and Supplier.place_hold never called
 }
@@ -77,7 +80,7 @@ claim never uses network except [Supplier.place_hold, mail.try_send_smtp_if]
 data Options { command: Command }
 
 type Command =
-  | measure(job: cli.File)            // print the squares, bundles and rolls that a job needs
+  | measure(job: cli.File)            // print the squares and materials that a job needs
   | send(job: cli.File, SendOptions)  // place a price hold, and email the homeowner a quote
 
 data SendOptions {

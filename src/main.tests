@@ -7,6 +7,7 @@ import server/scenarios {
   mail_relay_address, peer_address, run_command, set_peer, set_peer_behavior, wait, write_file,
 }
 import ./hold { HeldItem, Hold }
+import ./job { Positive }
 import ./money { Price }
 import ./samples { company_json, job_json, porch_json, sample_hold, whole_job_json }
 
@@ -482,6 +483,96 @@ test "a quote that's too large to count isn't sent" {
   with_tool(() => {
     write_file("company.json", company_json.replace("185.50", "90000000000000000"))
     expect refusal(2) == "roofquote: the job is too large to work out\n"
+  })
+}
+
+// ## The whole job
+
+// What the supplier holds for the whole job.
+fn whole_hold(lasting: Duration = 24h) -> Hold {
+  var hold = sample_hold(Moment.from_ms(checkpoint().at) + lasting)
+  hold.items.extend([
+    HeldItem { sku: "RC-25", quantity: 3, unit_price: 62.00 },
+    HeldItem { sku: "DE-10", quantity: 22, unit_price: 8.75 },
+    HeldItem { sku: "BOOT-3", quantity: 2, unit_price: 14.50 },
+  ])
+
+  hold
+}
+
+fn grant(hold: Hold) {
+  set_peer_behavior("supplier", Behavior { body: json.encode(hold) })
+}
+
+fn with_whole_job(scene: fn()) {
+  with_tool(() => {
+    write_file("job.json", whole_job_json)
+    scene()
+  })
+}
+
+// The body of the one request for a hold, and the text of the one email.
+data Sent { request: Text, text: Text }
+
+fn send_and_read() -> Sent {
+  since = checkpoint()
+  expect run_send().exit_code == 0
+  [request] = since.outgoing_calls("POST") else panic("there's one request")
+  [email] = since.outgoing_calls("MAIL") else panic("there's one email")
+  Sent { request: request.body, text: email.body }
+}
+
+const whole_request = `{"items":[{"sku":"ARCH-SLATE","quantity":72},{"sku":"SYN-10","quantity":3},`
+  + `{"sku":"RC-25","quantity":3},{"sku":"DE-10","quantity":22},{"sku":"BOOT-3","quantity":2}],`
+  + `"days":4}`
+
+test "the whole job is held in one request, and quoted line by line" {
+  with_whole_job(() => {
+    grant(whole_hold())
+    sent = send_and_read()
+    expect sent.request == whole_request
+    expect sent.text.contains("""
+      Shingles (ARCH-SLATE): 72 bundles at $38.45 = $2,768.40
+      Underlayment (SYN-10): 3 rolls at $112.99 = $338.97
+      Ridge cap (RC-25): 3 at $62.00 = $186.00
+      Eave drip edge (DE-10): 13 at $8.75 = $113.75
+      Pipe boots (BOOT-3): 2 at $14.50 = $29.00
+      Rake drip edge (DE-10): 9 at $8.75 = $78.75
+      Labor: 24 squares at $185.50 = $4,452.00
+
+      Total: $7,966.87
+      """)
+  })
+}
+
+test "a hold that covers either line of a SKU, but not in one listing of their sum, isn't quoted" {
+  quantities: List<Positive> = each([21], [13, 9], [22, 22], [])
+  with_whole_job(() => {
+    var hold = whole_hold()
+    edge = hold.items.remove(3)
+    hold.items.extend(quantities.map(quantity => HeldItem { ..edge, quantity }))
+    grant(hold)
+    expect refusal(1).contains("doesn't give one price for 22 of DE-10")
+  })
+}
+
+test "of several accessories at 0, the job's first is named" {
+  is_reversed = each(false, true)
+  with_whole_job(() => {
+    var hold = whole_hold()
+    hold.items[2].unit_price = 0
+    hold.items[4].unit_price = 0
+    if is_reversed { hold.items.reverse() }
+    grant(hold)
+    expect refusal(1) == "roofquote: the quote wasn't sent: the supplier gave no price for RC-25\n"
+  })
+}
+
+test "a sum that's too large to ask for is refused before a hold is placed" {
+  starter = `{"name": "Starter", "sku": "ARCH-SLATE", "quantity": 9223372036854775807}`
+  with_tool(() => {
+    write_file("job.json", porch_json("\"accessories\": [{starter}]"))
+    expect refusal(2) == "roofquote: the job is too large to work out\n" and Peers.holds.is_empty()
   })
 }
 

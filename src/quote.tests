@@ -11,8 +11,8 @@ fn price_sample(change: fn(edit List<HeldItem>)) -> Quote {
 test "a quote has the held prices, in whatever order they come" {
   is_reversed = each(false, true)
   quote = price_sample(items => if is_reversed { items.reverse() })
-  expect quote.shingles == LineItem { unit_price: 38.45, amount: 2768.40 }
-  expect quote.underlayment == LineItem { unit_price: 112.99, amount: 338.97 }
+  expect quote.materials.map(line => (line.material.sku, line.unit_price, line.amount))
+    == [("ARCH-SLATE", 38.45, 2768.40), ("SYN-10", 112.99, 338.97)]
   expect quote.labor == LineItem { unit_price: 185.50, amount: 4452.00 }
   expect quote.total == 7559.37
 }

@@ -4,7 +4,6 @@ import uuid
 import web
 import ./hold { Hold, Item }
 import ./job { Positive }
-import ./order { Order }
 
 pub type Supplier { api: web.Client }
 
@@ -21,13 +20,13 @@ data HoldRequest is Json { items: List<Item>, days: Positive }
 data Refusal is Json { reason: Text } where not reason.is_blank()
 
 // Every attempt has the same idempotency key, so a lost reply doesn't lead to a second hold.
-pub fn Supplier.place_hold(self, order: Order, days: Positive) -> Hold {
-  // Every try asks for just the order's two items, for that many days, and no other call is made.
+pub fn Supplier.place_hold(self, items: List<Item>, days: Positive) -> Hold {
+  // Every try asks for just those items, for that many days, and no other call is made.
   claim before web.Http.send(_, _, request) {
     request.method == "POST"
       and request.body is :json(written)
       and json.try_decode<HoldRequest>(written) is some(asked)
-      and asked.items == [order.shingles, order.underlayment]
+      and asked.items == items
       and asked.days == days
   }
 
@@ -42,7 +41,7 @@ pub fn Supplier.place_hold(self, order: Order, days: Positive) -> Hold {
   }
 
   key = "{uuid.v4(Random.bytes(16))}"
-  body = json.encode(HoldRequest { items: [order.shingles, order.underlayment], days })
+  body = json.encode(HoldRequest { items, days })
   call = web.Request { method: "POST", headers: [("idempotency-key", key)], body: :json(body) }
 
   sent = @api.send("/holds", call)

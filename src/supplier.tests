@@ -13,7 +13,7 @@ type Outcome = held(Hold) | failed(HoldFailure)
 data Exchange { outcome: Outcome, requests: List<Text> }
 
 // Asks for a hold from a supplier that answers each request with the next of these replies.
-fn ask_for(order: Order, days: Positive, replies: [List<Step>]) -> Exchange {
+fn ask_for(items: List<Item>, days: Positive, replies: [List<Step>]) -> Exchange {
   supplier = Supplier(web.Client { site: web.site("http://supplier:80") })
   var requests = List<Text>()
   run = with_peers(
@@ -24,13 +24,13 @@ fn ask_for(order: Order, days: Positive, replies: [List<Step>]) -> Exchange {
       requests.push(test_peers.read_http_message(edit received) else return [])
       replies[requests.size - 1]
     },
-    () => Outcome.held(supplier.place_hold(order, days)) catch e { Outcome.failed(e) },
+    () => Outcome.held(supplier.place_hold(items, days)) catch e { Outcome.failed(e) },
   )
   expect requests.size == replies.size
   Exchange { outcome: run.result else panic("the call never ended"), requests }
 }
 
-fn ask(replies: [List<Step>]) -> Exchange { ask_for(order_for(sample_job()), 4, replies) }
+fn ask(replies: [List<Step>]) -> Exchange { ask_for(order_for(sample_job()).items(), 4, replies) }
 
 fn grant(after_ms: Int) -> List<Step> {
   response_steps(after_ms, 201, json.encode(sample_hold(friday)))
@@ -51,8 +51,8 @@ fn item_json(item: Item) -> Text {
 
 // The claim on `place_hold` reads the request back as a HoldRequest, so it wouldn't notice a change
 // to that type's fields.
-test "any order is written as README.md shows, on every try" (order: Order, days: Positive) {
-  items = "[{item_json(order.shingles)},{item_json(order.underlayment)}]"
+test "any order is written as README.md shows, on every try" (order: List<Item>, days: Positive) {
+  items = "[{order.map(item_json).join(",")}]"
   expected = `{"items":` + items + `,"days":` + "{days}" + `}`
   exchange = ask_for(order, days, [response_steps(5, 503, ""), grant(5)])
   for request in exchange.requests {

@@ -13,5 +13,9 @@
     { "name": "Eave drip edge", "sku": "DE-10", "feet": 124, "feet_per_unit": 10 },
     { "name": "Pipe boots", "sku": "BOOT-3", "quantity": 2 },
     { "name": "Rake drip edge", "sku": "DE-10", "feet": 85, "feet_per_unit": 10 }
+  ],
+  "charges": [
+    { "name": "Tear-off", "per_square": 55 },
+    { "name": "Permit", "amount": 250 }
   ]
 }

@@ -63,7 +63,7 @@ fn send_while_held(relay: mail.Relay, take message: smtp.Mail, hold: Hold) fails
 pub fn Issuer.issue(self, job: Job) -> Quote {
   order = order_for(job)
   hold = @supplier.place_hold(order.items(), @company.hold_days)
-  priced = quote.price(order, hold, @company.labor_per_square)
+  priced = quote.price(order, hold, quote.rates_for(job, @company))
   message = letter.compose(priced, job, @company.sender, @local)
   send_while_held(@relay, message, hold) catch why { fail Unsent { hold, why } }
   priced

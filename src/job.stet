@@ -1,6 +1,7 @@
 // A job, as the roofer writes it down: who it's for, what goes on the roof, and the roof's planes.
 import json { Json }
 import smtp
+import ./money { Price }
 import ./roof
 
 // Text that can stand in a line of an email or a terminal.
@@ -32,6 +33,12 @@ pub data Accessory {
 
 pub Accessory is Json { null_is_none = false }
 
+// Other work, which has a fixed amount or a rate for each square.
+pub data Charge { name: Line, amount: Price? = none, per_square: Price? = none }
+  where (amount is none) != (per_square is none), "needs either an amount or a per_square"
+
+pub Charge is Json { null_is_none = false }
+
 pub data Job is Json {
   homeowner: Contact,
   address: Line,
@@ -39,4 +46,5 @@ pub data Job is Json {
   underlayment: Underlayment,
   planes: Planes,
   accessories: List<Accessory> = [],
+  charges: List<Charge> = [],
 } where shingles.sku != underlayment.sku, "shingles and underlayment need different SKUs"

@@ -2,8 +2,8 @@
 import smtp
 import zone { Zone }
 import ./job { Contact, Job }
-import ./money { Usd }
-import ./quote { LineItem, MaterialLine, Quote }
+import ./money { Price, Usd }
+import ./quote { ChargeLine, MaterialLine, Quote }
 import ./takeoff
 
 pub fn dollars(amount: Usd) -> Text { "${amount.text().with_commas()}" }
@@ -70,18 +70,27 @@ fn material_row(line: MaterialLine) -> Row {
   Row { label, amount: line.amount }
 }
 
-fn labor_row(line: LineItem, bundles: Int) -> Row {
+fn squares_row(name: Str, bundles: Int, per_square: Price, amount: Usd) -> Row {
   unit = if bundles <= 3 { "square" } else { "squares" }
-  label = "Labor: {takeoff.squares_text(bundles)} {unit} at {dollars(line.unit_price)} ="
-  Row { label, amount: line.amount }
+  label = "{name}: {takeoff.squares_text(bundles)} {unit} at {dollars(per_square)} ="
+  Row { label, amount }
+}
+
+fn charge_row(line: ChargeLine, bundles: Int) -> Row {
+  match line.charge.per_square {
+    some(rate) => squares_row(line.charge.name, bundles, rate, line.amount)
+    none => Row { label: "{line.charge.name}:", amount: line.amount }
+  }
 }
 
 fn rows(quote: Quote) -> List<Row> {
   // The total is the exact sum of the lines that the homeowner sees.
   claim result.sum(row => row.amount.units) == quote.total.units
 
+  bundles = quote.order.bundles
   var rows = quote.materials.map(material_row)
-  rows.push(labor_row(quote.labor, quote.order.bundles))
+  rows.push(squares_row("Labor", bundles, quote.rates.labor_per_square, quote.labor))
+  rows.append(quote.charges.map(line => charge_row(line, bundles)))
   rows
 }
 

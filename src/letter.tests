@@ -8,7 +8,7 @@ fn letter_for(job: Job) -> smtp.Mail {
   company = sample_company()
   expiry = time.parse("2027-03-05T23:00:59Z") else panic("that's a time")
   chicago = zone.parse_posix("CST6CDT,M3.2.0,M11.1.0") else panic("that's a zone")
-  priced = quote.price(order_for(job), sample_hold(expiry), company.labor_per_square)
+  priced = quote.price(order_for(job), sample_hold(expiry), quote.rates_for(job, company))
   compose(priced, job, company.sender, chicago)
 }
 

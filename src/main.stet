@@ -35,7 +35,7 @@ claim before mail.try_send_smtp_if(_, _, _, _, _, _) {
     and last read_json<Company>(send.company) returned company
     and last letter.compose(priced, addressed, sender, _) returned _
     and priced.order.is_for(job)
-    and priced.labor.unit_price == company.labor_per_square
+    and priced.rates == quote.rates_for(job, company)
     and addressed == job
     and sender == company.sender
 }

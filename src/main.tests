@@ -181,6 +181,20 @@ test "an accessory's name and SKU have to fit in one line" {
   expect_job_refused(`"accessories": [{"quantity": 3, ` + labels + `}]`, named)
 }
 
+test "a charge needs either an amount or a per_square, of 0 or more" {
+  (charge, named) = each(
+    (`{"name": "Tear-off"}`, "charges[1]"),
+    (`{"name": "Tear-off", "amount": 0, "per_square": 55}`, "charges[1]"),
+    (`{"name": "Tear-off", "amount": null, "per_square": 55}`, "charges[1].amount"),
+    (`{"name": "Discount", "amount": -0.01}`, "charges[1].amount"),
+    (`{"name": "Tear-off", "per_square": -55}`, "charges[1].per_square"),
+    (`{"name": "Tear-off", "per_square": 55.001}`, "charges[1].per_square"),
+    (`{"name": "Tear-off", "amount": 5, "per_sqaure": 55}`, "charges[1]"),
+    (`{"name": "Tear\noff", "amount": 5}`, "charges[1].name"),
+  )
+  expect_job_refused(`"charges": [{"name": "Permit", "amount": 250}, ` + charge + `]`, named)
+}
+
 test "a missing job is refused" {
   with_tool(() => {
     expect run_command("measure x")
@@ -539,8 +553,32 @@ test "the whole job is held in one request, and quoted line by line" {
       Pipe boots (BOOT-3): 2 at $14.50 = $29.00
       Rake drip edge (DE-10): 9 at $8.75 = $78.75
       Labor: 24 squares at $185.50 = $4,452.00
+      Tear-off: 24 squares at $55.00 = $1,320.00
+      Permit: $250.00
 
-      Total: $7,966.87
+      Total: $9,536.87
+      """)
+  })
+}
+
+test "a starter course shares the shingles' SKU, but adds no squares to labor or a charge" {
+  fields = `"accessories": [{"name": "Starter", "sku": "ARCH-SLATE", "quantity": 2}], `
+    + `"charges": [{"name": "Tear-off", "per_square": 50}, {"name": "Cleanup", "amount": 0}]`
+  with_tool(() => {
+    write_file("job.json", porch_json(fields))
+    sent = send_and_read()
+    expect sent.request
+      == `{"items":[{"sku":"ARCH-SLATE","quantity":6},{"sku":"SYN-10","quantity":1}],"days":4}`
+    expect sent.text.contains("Our supplier is holding")
+    expect sent.text.contains("""
+      Shingles (ARCH-SLATE): 4 bundles at $38.45 = $153.80
+      Underlayment (SYN-10): 1 roll at $112.99 = $112.99
+      Starter (ARCH-SLATE): 2 at $38.45 = $76.90
+      Labor: 1 1/3 squares at $185.50 = $247.33
+      Tear-off: 1 1/3 squares at $50.00 = $66.67
+      Cleanup: $0.00
+
+      Total: $657.69
       """)
   })
 }

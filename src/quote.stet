@@ -1,22 +1,37 @@
-// Prices a job from the supplier's hold and the roofer's rate for labor.
+// Prices a job from the supplier's hold and the roofer's own rates.
+import ./company { Company }
 import ./hold { Hold, Item }
-import ./job { Line }
+import ./job { Charge, Job, Line }
 import ./money { Price, Usd }
 import ./order { Material, Order, total_of }
 import ./roof
 import ./takeoff { TooLarge }
 
-pub data LineItem { unit_price: Price, amount: Usd }
+// All that the roofer adds to the held prices.
+pub data Rates { labor_per_square: Price, charges: List<Charge> = [] }
+
+pub fn rates_for(job: Job, company: Company) -> Rates {
+  claim result.labor_per_square == company.labor_per_square and result.charges == job.charges
+
+  Rates { labor_per_square: company.labor_per_square, charges: job.charges }
+}
+
 pub data MaterialLine { material: Material, unit_price: Price, amount: Usd }
+pub data ChargeLine { charge: Charge, amount: Usd }
 
 pub type Quote {
   pub readonly order: Order,
   pub readonly hold: Hold,
+  pub readonly rates: Rates,
   pub readonly materials: List<MaterialLine>,
-  pub readonly labor: LineItem,  // Its unit is a square.
+  pub readonly labor: Usd,
+  pub readonly charges: List<ChargeLine>,
   pub readonly total: Usd,
 }
-  claim @total.units == @materials.sum(line => line.amount.units) + @labor.amount.units
+  claim @total.units
+    == @materials.sum(line => line.amount.units)
+      + @labor.units
+      + @charges.sum(line => line.amount.units)
 
   // Each of the order's materials has its own line.
   claim @materials.size == @order.materials.size
@@ -35,8 +50,21 @@ pub type Quote {
   // No homeowner is quoted $0.00 for a material.
   claim every line in @materials { line.unit_price > 0 and line.amount > 0 }
 
-  // Labor is for the squares of shingles, to the nearest cent.
-  claim -1 <= 3 * @labor.amount.units - @labor.unit_price.units * @order.bundles <= 1
+  // Each charge has its own line. Labor and charges are at the roofer's rates, with no markup.
+  claim is_for_squares(@labor, @rates.labor_per_square, @order.bundles)
+  claim @charges.size == @rates.charges.size
+    and every at, line in @charges { line.charge == @rates.charges[at] }
+  claim every line in @charges {
+    match line.charge.per_square {
+      some(rate) => is_for_squares(line.amount, rate, @order.bundles)
+      none => line.charge.amount == line.amount
+    }
+  }
+
+// The amount is for the squares of shingles, to the nearest cent.
+spec fn is_for_squares(amount: Usd, per_square: Price, bundles: Int) -> Bool {
+  -1 <= 3 * amount.units - per_square.units * bundles <= 1
+}
 
 pub data NotHeld { item: Item }
 pub data NoPrice { sku: Line }
@@ -63,9 +91,17 @@ fn material_lines(order: Order, hold: Hold) -> List<MaterialLine> {
   })
 }
 
-fn labor_line(bundles: Int, per_square: Price) -> LineItem {
-  amount = per_square.mul_div(bundles, roof.bundles_per_square, :half_up) else fail TooLarge {}
-  LineItem { unit_price: per_square, amount }
+fn for_squares(bundles: Int, per_square: Price) -> Usd {
+  per_square.mul_div(bundles, roof.bundles_per_square, :half_up) else fail TooLarge {}
+}
+
+fn charge_line(charge: Charge, bundles: Int) -> ChargeLine {
+  amount = match charge.per_square {
+    some(rate) => for_squares(bundles, rate)
+    none => charge.amount else panic("a charge with no rate has an amount")
+  }
+
+  ChargeLine { charge, amount }
 }
 
 spec fn is_priced(material: Material, order: Order, hold: Hold) -> Bool {
@@ -73,20 +109,38 @@ spec fn is_priced(material: Material, order: Order, hold: Hold) -> Bool {
     and hold.cents_for(material.sku) > 0
 }
 
-pub fn price(order: Order, hold: Hold, labor_per_square: Price) -> Quote {
-  claim if succeeds { result.order == order and result.hold == hold }
-  claim if succeeds { result.labor.unit_price == labor_per_square }
+spec fn charge_cents(charge: Charge, bundles: Int) -> Int {
+  match charge.per_square {
+    some(rate) => (rate.units * bundles + 1) / 3
+    none => charge.amount?.units else 0
+  }
+}
+
+// What the total would be, if there were no limit to it.
+spec fn total_cents(order: Order, hold: Hold, rates: Rates) -> Int {
+  order.materials.sum(material => hold.cents_for(material.sku) * material.quantity)
+    + (rates.labor_per_square.units * order.bundles + 1) / 3
+    + rates.charges.sum(charge => charge_cents(charge, order.bundles))
+}
+
+pub fn price(order: Order, hold: Hold, rates: Rates) -> Quote {
+  claim if succeeds {
+    result.order == order and result.hold == hold and result.rates == rates
+  }
 
   // It's refused only if the hold doesn't cover the order, or has a product at 0, or if the total
   // is too large to count.
   claim fails
     == (not order.materials.all(material => is_priced(material, order, hold))
-      or order.materials.sum(material => hold.cents_for(material.sku) * material.quantity)
-          + (labor_per_square.units * order.bundles + 1) / 3
-        > Int.max_value())
+      or total_cents(order, hold, rates) > Int.max_value())
 
   materials = material_lines(order, hold)
-  labor = labor_line(order.bundles, labor_per_square)
-  total = from_cents(materials.sum(line => i128(line.amount.units)) + labor.amount.units)
-  Quote { order, hold, materials, labor, total }
+  labor = for_squares(order.bundles, rates.labor_per_square)
+  charges = rates.charges.map(charge => charge_line(charge, order.bundles))
+  total = from_cents(
+    materials.sum(line => i128(line.amount.units))
+      + labor.units
+      + charges.sum(line => i128(line.amount.units))
+  )
+  Quote { order, hold, rates, materials, labor, charges, total }
 }

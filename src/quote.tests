@@ -5,7 +5,11 @@ import ./samples { sample_hold, sample_job }
 fn price_sample(change: fn(edit List<HeldItem>)) -> Quote {
   var hold = sample_hold(Moment.epoch())
   change(edit hold.items)
-  price(order_for(sample_job()), hold, 185.50)
+  price(order_for(sample_job()), hold, Rates { labor_per_square: 185.50 })
+}
+
+fn price_at(rates: Rates) -> Quote {
+  price(order_for(sample_job()), sample_hold(Moment.epoch()), rates)
 }
 
 test "a quote has the held prices, in whatever order they come" {
@@ -13,7 +17,7 @@ test "a quote has the held prices, in whatever order they come" {
   quote = price_sample(items => if is_reversed { items.reverse() })
   expect quote.materials.map(line => (line.material.sku, line.unit_price, line.amount))
     == [("ARCH-SLATE", 38.45, 2768.40), ("SYN-10", 112.99, 338.97)]
-  expect quote.labor == LineItem { unit_price: 185.50, amount: 4452.00 }
+  expect quote.rates.labor_per_square == 185.50 and quote.labor == 4452.00
   expect quote.total == 7559.37
 }
 
@@ -38,13 +42,19 @@ test "a 0 is reported, whatever else is wrong with the hold" {
 }
 
 test "labor for part of a square is rounded to the nearest cent" {
-  expect labor_line(1, 100).amount == 33.33
-  expect labor_line(2, 100).amount == 66.67
+  expect for_squares(1, 100) == 33.33
+  expect for_squares(2, 100) == 66.67
 }
 
 test "a line or a total that's too large to count is refused" {
   most = Int.max_value()
   unit_price: Price = Usd.units(each(most, most / 72))
   expect price_sample(items => items[0].unit_price = unit_price) fails TooLarge(_)
-  expect labor_line(4, Usd.units(most)) fails TooLarge(_)
+  expect for_squares(4, Usd.units(most)) fails TooLarge(_)
+}
+
+test "charges that are too large to count are refused" {
+  half: Price = Usd.units(Int.max_value() / 2)
+  charge = each(Charge { name: "Crane", amount: half }, Charge { name: "Crane", per_square: half })
+  expect price_at(Rates { labor_per_square: 0, charges: [charge, charge] }) fails TooLarge(_)
 }

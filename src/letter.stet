@@ -100,6 +100,9 @@ fn listing(quote: Quote) -> Text {
 }
 
 fn body(quote: Quote, job: Job, sender: Contact, local: Zone) -> Text {
+  // The prices are only the supplier's if nothing has been added to them.
+  who_is = if quote.rates.markup_percent > 0 { "We are" } else { "Our supplier is" }
+
   """
     Dear {job.homeowner.name},
 
@@ -111,7 +114,7 @@ fn body(quote: Quote, job: Job, sender: Contact, local: Zone) -> Text {
 
     A square is 100 square feet of roof. The quantities allow for slope and waste.
 
-    Our supplier is holding these prices for you, under hold {quote.hold.id}.
+    {who_is} holding these prices for you, under hold {quote.hold.id}.
     The hold and this quote expire on {time_text(quote.hold.expires_at, local)}.
     To accept, please reply before then.
 

@@ -485,6 +485,7 @@ test "a mistake in the company's file is named, and no hold is placed" {
   (right, wrong, named) = each(
     ("185.50", "-185.50", "labor_per_square"),
     (`"hold_days": 4`, `"hold_days": 0`, "hold_days"),
+    (`"hold_days": 4`, `"markup_percent": ` + each("-0.01", "20.001", "null"), "markup_percent"),
     ("hold_days", "hold_day", "hold_day isn't allowed"),
   )
   with_tool(() => {
@@ -518,9 +519,15 @@ fn grant(hold: Hold) {
   set_peer_behavior("supplier", Behavior { body: json.encode(hold) })
 }
 
+fn set_markup(percent: Str) {
+  fields = "\"markup_percent\": {percent}, \"hold_days\""
+  write_file("company.json", company_json.replace(`"hold_days"`, fields))
+}
+
 fn with_whole_job(scene: fn()) {
   with_tool(() => {
     write_file("job.json", whole_job_json)
+    set_markup("20")
     scene()
   })
 }
@@ -546,18 +553,44 @@ test "the whole job is held in one request, and quoted line by line" {
     sent = send_and_read()
     expect sent.request == whole_request
     expect sent.text.contains("""
-      Shingles (ARCH-SLATE): 72 bundles at $38.45 = $2,768.40
-      Underlayment (SYN-10): 3 rolls at $112.99 = $338.97
-      Ridge cap (RC-25): 3 at $62.00 = $186.00
-      Eave drip edge (DE-10): 13 at $8.75 = $113.75
-      Pipe boots (BOOT-3): 2 at $14.50 = $29.00
-      Rake drip edge (DE-10): 9 at $8.75 = $78.75
+      Shingles (ARCH-SLATE): 72 bundles at $46.14 = $3,322.08
+      Underlayment (SYN-10): 3 rolls at $135.59 = $406.77
+      Ridge cap (RC-25): 3 at $74.40 = $223.20
+      Eave drip edge (DE-10): 13 at $10.50 = $136.50
+      Pipe boots (BOOT-3): 2 at $17.40 = $34.80
+      Rake drip edge (DE-10): 9 at $10.50 = $94.50
       Labor: 24 squares at $185.50 = $4,452.00
       Tear-off: 24 squares at $55.00 = $1,320.00
       Permit: $250.00
 
-      Total: $9,536.87
+      Total: $10,239.85
       """)
+
+    expect sent.text.contains("We are holding these prices for you")
+    for secret in ["supplier", "markup", "20%", "38.45", "112.99", "62.00", "8.75", "14.50"] {
+      expect not sent.text.contains(secret)
+    }
+  })
+}
+
+test "a markup is added to each unit's price, and not to labor" {
+  with_tool(() => {
+    set_markup("10")
+    expect send_and_read().text.contains("""
+      Shingles (ARCH-SLATE): 72 bundles at $42.30 = $3,045.60
+      Underlayment (SYN-10): 3 rolls at $124.29 = $372.87
+      Labor: 24 squares at $185.50 = $4,452.00
+
+      Total: $7,870.47
+      """)
+  })
+}
+
+test "it's the roofer who holds the prices just if there's a markup, however small" {
+  (percent, words) = each(("0.00", "Our supplier is holding"), ("0.01", "We are holding"))
+  with_tool(() => {
+    set_markup(percent)
+    expect send_and_read().text.contains(words)
   })
 }
 

@@ -1,5 +1,5 @@
 // Prices a job from the supplier's hold and the roofer's own rates.
-import ./company { Company }
+import ./company { Company, Markup }
 import ./hold { Hold, Item }
 import ./job { Charge, Job, Line }
 import ./money { Price, Usd }
@@ -8,15 +8,20 @@ import ./roof
 import ./takeoff { TooLarge }
 
 // All that the roofer adds to the held prices.
-pub data Rates { labor_per_square: Price, charges: List<Charge> = [] }
+pub data Rates { labor_per_square: Price, markup_percent: Markup = 0, charges: List<Charge> = [] }
 
 pub fn rates_for(job: Job, company: Company) -> Rates {
   claim result.labor_per_square == company.labor_per_square and result.charges == job.charges
+  claim result.markup_percent == company.markup_percent
 
-  Rates { labor_per_square: company.labor_per_square, charges: job.charges }
+  Rates {
+    labor_per_square: company.labor_per_square,
+    markup_percent: company.markup_percent,
+    charges: job.charges,
+  }
 }
 
-pub data MaterialLine { material: Material, unit_price: Price, amount: Usd }
+pub data MaterialLine { material: Material, held_price: Price, unit_price: Price, amount: Usd }
 pub data ChargeLine { charge: Charge, amount: Usd }
 
 pub type Quote {
@@ -37,8 +42,10 @@ pub type Quote {
   claim @materials.size == @order.materials.size
     and every at, line in @materials { line.material == @order.materials[at] }
 
+  // Its unit price is the held price plus the markup, and its amount is its quantity times that.
   claim every line in @materials {
-    line.unit_price.units == @hold.cents_for(line.material.sku)
+    line.held_price.units == @hold.cents_for(line.material.sku)
+      and line.unit_price.units == marked_up_cents(line.held_price.units, @rates)
       and line.amount.units == line.unit_price.units * line.material.quantity
   }
 
@@ -46,6 +53,9 @@ pub type Quote {
   claim every line in @materials {
     @hold.covers(line.material.sku, total_of(@order.materials, line.material.sku))
   }
+
+  // Nor is one quoted for less than its held price.
+  claim every line in @materials { line.unit_price.units >= @hold.cents_for(line.material.sku) }
 
   // No homeowner is quoted $0.00 for a material.
   claim every line in @materials { line.unit_price > 0 and line.amount > 0 }
@@ -61,6 +71,11 @@ pub type Quote {
     }
   }
 
+// The markup is in hundredths of a percent, and half a cent goes up.
+spec fn marked_up_cents(held: Int, rates: Rates) -> Int {
+  (held * (10_000 + rates.markup_percent.units) + 5000) / 10_000
+}
+
 // The amount is for the squares of shingles, to the nearest cent.
 spec fn is_for_squares(amount: Usd, per_square: Price, bundles: Int) -> Bool {
   -1 <= 3 * amount.units - per_square.units * bundles <= 1
@@ -71,12 +86,18 @@ pub data NoPrice { sku: Line }
 
 fn from_cents(cents: i128) -> Usd { Usd.units(Int.of(cents) else fail TooLarge {}) }
 
-fn material_line(material: Material, unit_price: Price) -> MaterialLine {
-  amount = from_cents(i128(unit_price.units) * material.quantity)
-  MaterialLine { material, unit_price, amount }
+fn marked_up(held_price: Price, markup: Markup) -> Price {
+  added = held_price.mul_div(markup.units, 100 * 100, :half_up) else fail TooLarge {}
+  from_cents(i128(held_price.units) + added.units)
 }
 
-fn material_lines(order: Order, hold: Hold) -> List<MaterialLine> {
+fn material_line(material: Material, held_price: Price, markup: Markup) -> MaterialLine {
+  unit_price = marked_up(held_price, markup)
+  amount = from_cents(i128(unit_price.units) * material.quantity)
+  MaterialLine { material, held_price, unit_price, amount }
+}
+
+fn material_lines(order: Order, hold: Hold, markup: Markup) -> List<MaterialLine> {
   prices = hold.price_list()
 
   // This comes first, so that a 0 is reported whatever else is wrong with the hold.
@@ -87,7 +108,8 @@ fn material_lines(order: Order, hold: Hold) -> List<MaterialLine> {
   totals = order.totals()
   order.materials.map(material => {
     item = Item { sku: material.sku, quantity: totals[material.sku] }
-    material_line(material, prices.price_of(item) else fail NotHeld { item })
+    held_price = prices.price_of(item) else fail NotHeld { item }
+    material_line(material, held_price, markup)
   })
 }
 
@@ -109,6 +131,10 @@ spec fn is_priced(material: Material, order: Order, hold: Hold) -> Bool {
     and hold.cents_for(material.sku) > 0
 }
 
+spec fn material_cents(material: Material, hold: Hold, rates: Rates) -> Int {
+  marked_up_cents(hold.cents_for(material.sku), rates) * material.quantity
+}
+
 spec fn charge_cents(charge: Charge, bundles: Int) -> Int {
   match charge.per_square {
     some(rate) => (rate.units * bundles + 1) / 3
@@ -118,7 +144,7 @@ spec fn charge_cents(charge: Charge, bundles: Int) -> Int {
 
 // What the total would be, if there were no limit to it.
 spec fn total_cents(order: Order, hold: Hold, rates: Rates) -> Int {
-  order.materials.sum(material => hold.cents_for(material.sku) * material.quantity)
+  order.materials.sum(material => material_cents(material, hold, rates))
     + (rates.labor_per_square.units * order.bundles + 1) / 3
     + rates.charges.sum(charge => charge_cents(charge, order.bundles))
 }
@@ -134,7 +160,7 @@ pub fn price(order: Order, hold: Hold, rates: Rates) -> Quote {
     == (not order.materials.all(material => is_priced(material, order, hold))
       or total_cents(order, hold, rates) > Int.max_value())
 
-  materials = material_lines(order, hold)
+  materials = material_lines(order, hold, rates.markup_percent)
   labor = for_squares(order.bundles, rates.labor_per_square)
   charges = rates.charges.map(charge => charge_line(charge, order.bundles))
   total = from_cents(

@@ -58,3 +58,14 @@ test "charges that are too large to count are refused" {
   charge = each(Charge { name: "Crane", amount: half }, Charge { name: "Crane", per_square: half })
   expect price_at(Rates { labor_per_square: 0, charges: [charge, charge] }) fails TooLarge(_)
 }
+
+test "a markup is rounded to the nearest cent, and half a cent goes up" {
+  expect marked_up(38.45, 10) == 42.30 and marked_up(38.35, 10) == 42.19
+  expect marked_up(38.44, 10) == 42.28 and marked_up(49.99, 0.01) == 49.99
+  expect marked_up(50, 0.01) == 50.01 and marked_up(0.01, 250) == 0.04
+}
+
+test "a markup that's too large to count is refused" {
+  markup_percent: Markup = company.Percent.units(Int.max_value())
+  expect price_at(Rates { labor_per_square: 0, markup_percent }) fails TooLarge(_)
+}

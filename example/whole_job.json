@@ -17,5 +17,6 @@
   "charges": [
     { "name": "Tear-off", "per_square": 55 },
     { "name": "Permit", "amount": 250 }
-  ]
+  ],
+  "tax_percent": 8.25
 }

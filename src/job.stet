@@ -39,6 +39,8 @@ pub data Charge { name: Line, amount: Price? = none, per_square: Price? = none }
 
 pub Charge is Json { null_is_none = false }
 
+pub type TaxPercent = Decimal(3) where 0 <= it <= 100, "must be 0 to 100"
+
 pub data Job is Json {
   homeowner: Contact,
   address: Line,
@@ -47,4 +49,5 @@ pub data Job is Json {
   planes: Planes,
   accessories: List<Accessory> = [],
   charges: List<Charge> = [],
+  tax_percent: TaxPercent = 0,
 } where shingles.sku != underlayment.sku, "shingles and underlayment need different SKUs"

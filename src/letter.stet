@@ -83,6 +83,11 @@ fn charge_row(line: ChargeLine, bundles: Int) -> Row {
   }
 }
 
+fn tax_row(quote: Quote) -> Row {
+  rate = quote.rates.tax_percent.text().without_trailing_zeros()
+  Row { label: "Sales tax on materials ({rate}%):", amount: quote.tax }
+}
+
 fn rows(quote: Quote) -> List<Row> {
   // The total is the exact sum of the lines that the homeowner sees.
   claim result.sum(row => row.amount.units) == quote.total.units
@@ -91,6 +96,7 @@ fn rows(quote: Quote) -> List<Row> {
   var rows = quote.materials.map(material_row)
   rows.push(squares_row("Labor", bundles, quote.rates.labor_per_square, quote.labor))
   rows.append(quote.charges.map(line => charge_row(line, bundles)))
+  if quote.tax != 0 { rows.push(tax_row(quote)) }
   rows
 }
 

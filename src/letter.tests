@@ -1,5 +1,5 @@
 import time
-import ./job { Line }
+import ./job { Line, TaxPercent }
 import ./order { order_for }
 import ./roof { Plane }
 import ./samples { sample_company, sample_hold, sample_job }
@@ -49,6 +49,24 @@ test "a small repair is worded in the singular" {
 
   expect text.contains("1 bundle at $38.45") and text.contains("1 roll at $112.99")
   expect text.contains("Labor: 1/3 square at $185.50 = $61.83")
+}
+
+table Rate | percent: TaxPercent | shown: Str {
+  tens     | 10                  | "(10%): $310.74"
+  most     | 100                 | "(100%): $3,107.37"
+  half     | 7.5                 | "(7.5%): $233.05"
+  least    | 0.001               | "(0.001%): $0.03"
+}
+
+test "a rate of tax has no trailing zeros" {
+  rate = each(Rate.all)
+  text = letter_for(Job { ..sample_job(), tax_percent: rate.percent }).text
+  expect text.contains("\nSales tax on materials {rate.shown}\n\nTotal: ")
+}
+
+test "a tax that rounds to 0 has no line" {
+  porch = Job { ..sample_job(), planes: [Plane { name: "porch", plan_area: 20, pitch: 3 }] }
+  expect letter_for(Job { ..porch, tax_percent: 0.001 }).text == letter_for(porch).text
 }
 
 test "accents in the headers are encoded" {

@@ -195,6 +195,22 @@ test "a charge needs either an amount or a per_square, of 0 or more" {
   expect_job_refused(`"charges": [{"name": "Permit", "amount": 250}, ` + charge + `]`, named)
 }
 
+test "a rate of tax is 0 to 100, to three places" {
+  percent = each("100.001", "-0.001", "8.2501", "null", `"8.25%"`)
+  expect_job_refused(`"tax_percent": ` + percent, "tax_percent")
+}
+
+test "empty lists and a tax of 0 change nothing" {
+  fields = `"accessories": [], "charges": [], "tax_percent": 0, "planes"`
+  with_tool(() => {
+    measured = run_command("measure job.json")
+    grant(whole_hold())
+    sent = send_and_read()
+    write_file("job.json", job_json.replace(`"planes"`, fields))
+    expect run_command("measure job.json") == measured and send_and_read() == sent
+  })
+}
+
 test "a missing job is refused" {
   with_tool(() => {
     expect run_command("measure x")
@@ -562,8 +578,9 @@ test "the whole job is held in one request, and quoted line by line" {
       Labor: 24 squares at $185.50 = $4,452.00
       Tear-off: 24 squares at $55.00 = $1,320.00
       Permit: $250.00
+      Sales tax on materials (8.25%): $347.97
 
-      Total: $10,239.85
+      Total: $10,587.82
       """)
 
     expect sent.text.contains("We are holding these prices for you")
@@ -596,7 +613,8 @@ test "it's the roofer who holds the prices just if there's a markup, however sma
 
 test "a starter course shares the shingles' SKU, but adds no squares to labor or a charge" {
   fields = `"accessories": [{"name": "Starter", "sku": "ARCH-SLATE", "quantity": 2}], `
-    + `"charges": [{"name": "Tear-off", "per_square": 50}, {"name": "Cleanup", "amount": 0}]`
+    + `"charges": [{"name": "Tear-off", "per_square": 50}, {"name": "Cleanup", "amount": 0}], `
+    + `"tax_percent": 6.000`
   with_tool(() => {
     write_file("job.json", porch_json(fields))
     sent = send_and_read()
@@ -610,8 +628,9 @@ test "a starter course shares the shingles' SKU, but adds no squares to labor or
       Labor: 1 1/3 squares at $185.50 = $247.33
       Tear-off: 1 1/3 squares at $50.00 = $66.67
       Cleanup: $0.00
+      Sales tax on materials (6%): $20.62
 
-      Total: $657.69
+      Total: $678.31
       """)
   })
 }

@@ -1,23 +1,30 @@
 // Prices a job from the supplier's hold and the roofer's own rates.
 import ./company { Company, Markup }
 import ./hold { Hold, Item }
-import ./job { Charge, Job, Line }
+import ./job { Charge, Job, Line, TaxPercent }
 import ./money { Price, Usd }
 import ./order { Material, Order, total_of }
 import ./roof
 import ./takeoff { TooLarge }
 
 // All that the roofer adds to the held prices.
-pub data Rates { labor_per_square: Price, markup_percent: Markup = 0, charges: List<Charge> = [] }
+pub data Rates {
+  labor_per_square: Price,
+  markup_percent: Markup = 0,
+  charges: List<Charge> = [],
+  tax_percent: TaxPercent = 0,
+}
 
 pub fn rates_for(job: Job, company: Company) -> Rates {
-  claim result.labor_per_square == company.labor_per_square and result.charges == job.charges
+  claim result.labor_per_square == company.labor_per_square
   claim result.markup_percent == company.markup_percent
+  claim result.charges == job.charges and result.tax_percent == job.tax_percent
 
   Rates {
     labor_per_square: company.labor_per_square,
     markup_percent: company.markup_percent,
     charges: job.charges,
+    tax_percent: job.tax_percent,
   }
 }
 
@@ -31,12 +38,14 @@ pub type Quote {
   pub readonly materials: List<MaterialLine>,
   pub readonly labor: Usd,
   pub readonly charges: List<ChargeLine>,
+  pub readonly tax: Usd,
   pub readonly total: Usd,
 }
   claim @total.units
     == @materials.sum(line => line.amount.units)
       + @labor.units
       + @charges.sum(line => line.amount.units)
+      + @tax.units
 
   // Each of the order's materials has its own line.
   claim @materials.size == @order.materials.size
@@ -71,9 +80,17 @@ pub type Quote {
     }
   }
 
+  // Tax is on the materials' lines alone.
+  claim @tax.units == tax_cents(@materials.sum(line => line.amount.units), @rates)
+
 // The markup is in hundredths of a percent, and half a cent goes up.
 spec fn marked_up_cents(held: Int, rates: Rates) -> Int {
   (held * (10_000 + rates.markup_percent.units) + 5000) / 10_000
+}
+
+// The rate is in thousandths of a percent, and half a cent goes up.
+spec fn tax_cents(taxed: Int, rates: Rates) -> Int {
+  (taxed * rates.tax_percent.units + 50_000) / 100_000
 }
 
 // The amount is for the squares of shingles, to the nearest cent.
@@ -126,6 +143,10 @@ fn charge_line(charge: Charge, bundles: Int) -> ChargeLine {
   ChargeLine { charge, amount }
 }
 
+fn tax_on(amount: Usd, percent: TaxPercent) -> Usd {
+  amount.mul_div(percent.units, 100 * 1000, :half_up) else panic("tax is at most the amount")
+}
+
 spec fn is_priced(material: Material, order: Order, hold: Hold) -> Bool {
   hold.covers(material.sku, total_of(order.materials, material.sku))
     and hold.cents_for(material.sku) > 0
@@ -144,9 +165,11 @@ spec fn charge_cents(charge: Charge, bundles: Int) -> Int {
 
 // What the total would be, if there were no limit to it.
 spec fn total_cents(order: Order, hold: Hold, rates: Rates) -> Int {
-  order.materials.sum(material => material_cents(material, hold, rates))
+  materials = order.materials.sum(material => material_cents(material, hold, rates))
+  materials
     + (rates.labor_per_square.units * order.bundles + 1) / 3
     + rates.charges.sum(charge => charge_cents(charge, order.bundles))
+    + tax_cents(materials, rates)
 }
 
 pub fn price(order: Order, hold: Hold, rates: Rates) -> Quote {
@@ -163,10 +186,9 @@ pub fn price(order: Order, hold: Hold, rates: Rates) -> Quote {
   materials = material_lines(order, hold, rates.markup_percent)
   labor = for_squares(order.bundles, rates.labor_per_square)
   charges = rates.charges.map(charge => charge_line(charge, order.bundles))
-  total = from_cents(
-    materials.sum(line => i128(line.amount.units))
-      + labor.units
-      + charges.sum(line => i128(line.amount.units))
-  )
-  Quote { order, hold, rates, materials, labor, charges, total }
+  taxed = from_cents(materials.sum(line => i128(line.amount.units)))
+  tax = tax_on(taxed, rates.tax_percent)
+  charged = charges.sum(line => i128(line.amount.units))
+  total = from_cents(charged + taxed.units + labor.units + tax.units)
+  Quote { order, hold, rates, materials, labor, charges, tax, total }
 }

@@ -69,3 +69,20 @@ test "a markup that's too large to count is refused" {
   markup_percent: Markup = company.Percent.units(Int.max_value())
   expect price_at(Rates { labor_per_square: 0, markup_percent }) fails TooLarge(_)
 }
+
+test "tax is rounded once, on the sum of the materials' lines" {
+  // By itself, the first line's tax would be 8.3052 and the second's 1.01691, which round to 9.33.
+  expect price_at(Rates { labor_per_square: 185.50, tax_percent: 0.3 }).tax == 9.32
+}
+
+test "half a cent of tax goes up" {
+  expect tax_on(10, 8.25) == 0.83 and tax_on(10, 8.249) == 0.82 and tax_on(10, 100) == 10
+}
+
+test "a total that only its tax makes too large is refused" {
+  var hold = sample_hold(Moment.epoch())
+  hold.items[0].unit_price = Usd.units(Int.max_value() / 100)
+  order = order_for(sample_job())
+  expect price(order, hold, Rates { labor_per_square: 0, tax_percent: 38 }).tax > 0
+  expect price(order, hold, Rates { labor_per_square: 0, tax_percent: 39 }) fails TooLarge(_)
+}

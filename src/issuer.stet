@@ -1,4 +1,5 @@
 // Issues a quote: places a price hold, prices the job from it, and emails the homeowner.
+// A preview stops short of the email.
 import smtp
 import zone { Zone }
 import server/mail
@@ -10,12 +11,7 @@ import ./order { order_for }
 import ./quote { Quote }
 import ./supplier { Supplier }
 
-pub type Issuer {
-  pub company: Company,
-  pub supplier: Supplier,
-  pub relay: mail.Relay,
-  pub local: Zone,
-}
+pub type Issuer { pub company: Company, pub supplier: Supplier, pub local: Zone }
 
 pub type SendFailure = expired | not_sent(reason: Text) | perhaps_sent(reason: Text)
 
@@ -60,11 +56,25 @@ fn send_while_held(relay: mail.Relay, take message: smtp.Mail, hold: Hold) fails
   }
 }
 
-pub fn Issuer.issue(self, job: Job) -> Quote {
+// A quote under a hold that has been placed, and the email that would give it to the homeowner.
+pub data Draft { quote: Quote, message: smtp.Mail }
+
+fn Issuer.draft(self, job: Job) -> Draft {
   order = order_for(job)
   hold = @supplier.place_hold(order.items(), @company.hold_days)
   priced = quote.price(order, hold, quote.rates_for(job, @company))
-  message = letter.compose(priced, job, @company.sender, @local)
-  send_while_held(@relay, message, hold) catch why { fail Unsent { hold, why } }
+  Draft { quote: priced, message: letter.compose(priced, job, @company.sender, @local) }
+}
+
+pub fn Issuer.issue(self, job: Job, relay: mail.Relay) -> Quote {
+  Draft { quote: priced, message } = @draft(job)
+  send_while_held(relay, message, priced.hold) catch why { fail Unsent { hold: priced.hold, why } }
   priced
+}
+
+// Fails wherever `issue` would before it calls the relay.
+pub fn Issuer.preview(self, job: Job) -> Draft {
+  draft = @draft(job)
+  if not is_still_held(draft.quote.hold) { fail Unsent { hold: draft.quote.hold, why: :expired } }
+  draft
 }

@@ -65,11 +65,11 @@ fn issue_sample() -> Outcome {
   issuer = Issuer {
     company: sample_company(),
     supplier: Supplier(web.Client { site: web.site("http://supplier:80") }),
-    relay: mail.any_relay(address, start_tls: :never),
     local: Zone.new_utc(),
   }
 
-  _ = issuer.issue(sample_job()) catch e {
+  relay = mail.any_relay(address, start_tls: :never)
+  _ = issuer.issue(sample_job(), relay) catch e {
     return match e {
       Unsent(unsent) => :unsent(unsent.why)
       supplier.HoldFailure(_) => :no_hold

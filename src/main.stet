@@ -1,4 +1,5 @@
 // roofquote measure JOB
+// roofquote preview JOB --company FILE
 // roofquote send JOB --company FILE
 //
 // README.md lists the settings that say where the supplier and the mail relay are.
@@ -80,15 +81,17 @@ claim never uses network except [Supplier.place_hold, mail.try_send_smtp_if]
 data Options { command: Command }
 
 type Command =
-  | measure(job: cli.File)            // print the squares and materials that a job needs
-  | send(job: cli.File, SendOptions)  // place a price hold, and email the homeowner a quote
+  | measure(job: cli.File)  // print the squares and materials that a job needs
+  // place a price hold, and print the quote without sending it
+  | preview(job: cli.File, QuoteOptions)
+  | send(job: cli.File, QuoteOptions)  // place a price hold, and email the homeowner a quote
 
-data SendOptions {
-  company: cli.File,  // your name, address for replies and rate for labor
+data QuoteOptions {
+  company: cli.File,  // your name, address for replies, rate for labor and markup
 }
 
 Options is cli.Cli { command as "COMMAND" }
-SendOptions is cli.Cli { company as "--company FILE" }
+QuoteOptions is cli.Cli { company as "--company FILE" }
 
 // The ways that a run can fail.
 table Problem    | exit_code: u8 {
@@ -165,7 +168,11 @@ fn configured_relay() -> mail.Relay fails BadSetting {
 fn configured_issuer(company: Company) -> Issuer fails BadSetting {
   supplier = configured_supplier()
   local = zone.local(system.time_zone()) catch _ { fail BadSetting.time_zone }
-  Issuer { company, supplier, relay: configured_relay(), local }
+  Issuer { company, supplier, local }
+}
+
+fn explain_setting(bad: BadSetting) -> Failure {
+  Failure { problem: :bad_input, message: bad.message }
 }
 
 fn not_sent(problem: Problem, why: Str) -> Failure {
@@ -196,15 +203,12 @@ fn explain_unsent(unsent: Unsent, local: Zone) -> Failure {
   }
 }
 
-fn send_quote(job_file: cli.File, company_file: cli.File) {
-  // Every file and setting is checked first, so that a mistake in one doesn't waste a hold.
-  job = read_json<Job>(job_file)
-  company = read_json<Company>(company_file)
-  issuer = configured_issuer(company) catch bad {
-    fail Failure { problem: :bad_input, message: bad.message }
-  }
-
-  sent = issuer.issue(job) catch e {
+// Runs a step of the issuer's, so that `preview` and `send` explain its failures in the same way.
+fn explained<T>(
+  local: Zone,
+  step: fn() -> T fails takeoff.TooLarge | HoldFailure | quote.NotHeld | quote.NoPrice | Unsent,
+) -> T {
+  step() catch e {
     fail match e {
       takeoff.TooLarge(_) => too_large()
       HoldFailure(failure) => explain_hold_failure(failure)
@@ -214,10 +218,29 @@ fn send_quote(job_file: cli.File, company_file: cli.File) {
       )
       quote.NoPrice(unpriced) =>
         not_sent(:no_valid_hold, "the supplier gave no price for {unpriced.sku}")
-      Unsent(unsent) => explain_unsent(unsent, issuer.local)
+      Unsent(unsent) => explain_unsent(unsent, local)
     }
   }
+}
 
+fn preview_quote(job_file: cli.File, company_file: cli.File) {
+  job = read_json<Job>(job_file)
+  company = read_json<Company>(company_file)
+  issuer = configured_issuer(company) catch bad { fail explain_setting(bad) }
+
+  draft = explained(issuer.local, () => issuer.preview(job))
+  cost = letter.dollars(draft.quote.cost())
+  Console.print("{draft.message.text}\nNot sent. The materials cost you {cost}.")
+}
+
+fn send_quote(job_file: cli.File, company_file: cli.File) {
+  // Every file and setting is checked first, so that a mistake in one doesn't waste a hold.
+  job = read_json<Job>(job_file)
+  company = read_json<Company>(company_file)
+  issuer = configured_issuer(company) catch bad { fail explain_setting(bad) }
+  relay = configured_relay() catch bad { fail explain_setting(bad) }
+
+  sent = explained(issuer.local, () => issuer.issue(job, relay))
   expiry = letter.time_text(sent.hold.expires_at, issuer.local)
   summary = """
     Sent a quote for {letter.dollars(sent.total)} to {job.homeowner.email}.
@@ -251,6 +274,7 @@ fn main() -> u8 {
   {
     match options.command {
       :measure(job_file) => print_takeoff(job_file)
+      :preview(job_file, preview) => preview_quote(job_file, preview.company)
       :send(job_file, send) => send_quote(job_file, send.company)
     }
   } catch failure {

@@ -53,6 +53,9 @@ fn with_settings(changes: [Str], scene: fn()) {
 
 fn with_tool(scene: fn()) { with_settings([], scene) }
 
+const preview_command = "preview job.json --company company.json"
+const send_command = "send job.json --company company.json"
+
 // ## Measuring
 
 test "measure shows the working for each plane" {
@@ -144,7 +147,7 @@ test "feet become the fewest units that reach them, and accessories add no squar
 fn expect_job_refused(fields: Str, named: Str) {
   with_tool(() => {
     write_file("job.json", porch_json(fields))
-    for command in ["measure job.json", "send job.json --company company.json"] {
+    for command in ["measure job.json", preview_command, send_command] {
       run = run_command(command)
       expect run.exit_code == 2 and run.stdout == "" and run.stderr.contains(named)
     }
@@ -220,7 +223,7 @@ test "a missing job is refused" {
 
 // ## Sending
 
-fn run_send() -> CommandResult { run_command("send job.json --company company.json") }
+fn run_send() -> CommandResult { run_command(send_command) }
 
 test "send places a hold and emails the homeowner its prices and expiry" {
   with_tool(() => {
@@ -666,6 +669,105 @@ test "a sum that's too large to ask for is refused before a hold is placed" {
   })
 }
 
+// ## Previews
+
+// Runs preview, and expects it to email nobody.
+fn run_preview() -> CommandResult {
+  since = checkpoint()
+  run = run_command(preview_command)
+  expect since.outgoing_calls("MAIL").is_empty()
+  run
+}
+
+test "a preview makes the same request, and prints the email's text and the materials' cost" {
+  with_whole_job(() => {
+    grant(whole_hold())
+    since = checkpoint()
+    run = run_preview()
+    expect since.outgoing_calls("POST") is [request] and request.body == whole_request
+
+    text = send_and_read().text
+    expect run == CommandResult { stdout: "{text}\nNot sent. The materials cost you $3,514.87.\n" }
+  })
+}
+
+test "a preview ignores the mail settings, and costs only what's quoted" {
+  changes = each(
+    "SMTP",
+    "SMTP=log",
+    "SMTP=a:b:c SMTP_TLS=maybe SMTP_LOGIN=ann",
+    "SMTP_TLS=off SMTP_LOGIN=a:b@c",
+  )
+  with_settings(changes.words().list(), () => {
+    write_file("job.json", porch_json(`"tax_percent": 6`))
+    run = run_preview()  // The hold has 72 bundles and 3 rolls, and the porch needs 4 and 1.
+    expect run.exit_code == 0
+      and run.stdout.ends_with("\n\nNot sent. The materials cost you $266.79.\n")
+  })
+}
+
+test "a preview needs more than 16 minutes left on its hold" {
+  with_whole_job(() => {
+    grant(whole_hold(16m))
+    run = run_preview()
+    expect run.exit_code == 1
+      and run.stdout == ""
+      and run.stderr.contains("has expired or is about to")
+
+    grant(whole_hold(16m + 1s))
+    expect run_preview().exit_code == 0
+  })
+}
+
+table Setback | exit_code: Int {
+  refused     | 1
+  short       | 1
+  unpriced    | 1
+  expired     | 1
+  too_large   | 2
+  garbled     | 3
+}
+
+test "a preview fails just as send does, and prints nothing" {
+  setback = each(Setback.all)
+  with_whole_job(() => {
+    var hold = whole_hold(if setback is :expired { 0s } else { 24h })
+    if setback is :short { hold.items[3].quantity = 21 }
+    if setback is :unpriced { hold.items[4].unit_price = 0 }
+    if setback is :too_large { hold.items[4].unit_price = 90_000_000_000_000_000 }
+    set_peer_behavior("supplier", Behavior {
+      response: :status(if setback is :refused { 422 } else { 201 }),
+      body: if setback is :garbled { "<html>" } else { json.encode(hold) },
+    })
+
+    run = run_preview()
+    expect run == CommandResult { exit_code: setback.exit_code, stderr: refusal(setback.exit_code) }
+  })
+}
+
+test "a preview checks the company, the supplier's settings and TZ before it places a hold" {
+  (changes, markup, named) = each(
+    ("SUPPLIER_URL SUPPLIER_TOKEN SMTP TZ", "20", "SUPPLIER_URL"),
+    ("SUPPLIER_URL SUPPLIER_TOKEN SMTP TZ", "-0.01", "markup_percent"),
+    ("SUPPLIER_TOKEN", "20", "SUPPLIER_TOKEN"),
+    ("TZ=Mars/Olympus", "20", "TZ"),
+  )
+  with_settings(changes.words().list(), () => {
+    write_file("job.json", whole_job_json)
+    set_markup(markup)
+    run = run_preview()
+    expect run == CommandResult { exit_code: 2, stderr: refusal(2) } and run.stderr.contains(named)
+    expect Peers.holds.is_empty()
+  })
+}
+
+test "a send after a preview places its own hold" {
+  with_tool(() => {
+    expect run_preview().stdout.contains("under hold H-1.")
+    expect send_and_read().text.contains("under hold H-2.")
+  })
+}
+
 // ## A large job
 
 const barn_json = """
@@ -735,6 +837,21 @@ test "whatever fails, there's at most one email, under a live hold, and the exit
     expect emails.all(email => Peers.holds.any((_, hold) => is_quote_for(email, hold)))
     if run.exit_code == 0 { expect emails.size == 1 }
     if run.exit_code is 1 | 2 | 3 { expect emails.is_empty() }
+  })
+}
+
+test "whatever fails, a preview emails nobody, and prints a whole quote or nothing" {
+  with_tool(() => {
+    since = checkpoint()
+    run = simulate(() => run_command(preview_command))
+    wait(1m)
+
+    expect Peers.holds.size <= 1 and since.outgoing_calls("MAIL").is_empty()
+    if run.exit_code == 0 {
+      expect run.stdout.ends_with("The materials cost you $3,107.37.\n")
+    }
+
+    if run.exit_code is 1 | 2 | 3 { expect run.stdout == "" }
   })
 }
 

@@ -192,3 +192,11 @@ pub fn price(order: Order, hold: Hold, rates: Rates) -> Quote {
   total = from_cents(charged + taxed.units + labor.units + tax.units)
   Quote { order, hold, rates, materials, labor, charges, tax, total }
 }
+
+// What the quoted materials cost the roofer. It's no more than their lines, so it can't overflow.
+pub fn Quote.cost(self) -> Usd {
+  claim result.units
+    == @order.materials.sum(material => @hold.cents_for(material.sku) * material.quantity)
+
+  @materials.sum(line => line.held_price * line.material.quantity)
+}

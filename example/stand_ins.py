@@ -8,7 +8,7 @@ import queue
 import socketserver
 import threading
 
-PRICES = {"ARCH-SLATE": 38.45, "SYN-10": 112.99}
+PRICES = {"ARCH-SLATE": 38.45, "SYN-10": 112.99, "RC-25": 62.00, "DE-10": 8.75, "BOOT-3": 14.50}
 inbox = queue.Queue()
 
 
@@ -45,7 +45,7 @@ class Relay(socketserver.StreamRequestHandler):
             self.wfile.write(b"250 ok\r\n")
 
     def read_message(self):
-        message = b""
+        message = bytearray()
         for line in self.rfile:
             if line == b".\r\n":
                 return inbox.put(email.message_from_bytes(message, policy=email.policy.default))

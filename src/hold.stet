@@ -20,6 +20,12 @@ pub spec fn Hold.cents_for(self, sku: Str) -> Int {
 
 // A hold's items by SKU, so that a long order doesn't search the whole hold for each material.
 pub type PriceList { pub readonly hold: read Hold, by_sku: Map<Line, List<HeldItem>> }
+  claim every sku: Line {
+    match @by_sku.get(sku) {
+      some(listed) => listed == @hold.items.filter(held => held.sku == sku)
+      none => not @hold.items.any(held => held.sku == sku)
+    }
+  }
 
 pub fn Hold.price_list(self) -> PriceList {
   PriceList { hold: self, by_sku: @items.group_by(held => held.sku) }
@@ -37,6 +43,8 @@ pub fn PriceList.price_of(self, item: Item) -> Price? {
 
 // A supplier's 0 means that it has no price.
 pub fn PriceList.gives_zero_for(self, sku: Line) -> Bool {
+  claim result == @hold.items.any(held => held.sku == sku and held.unit_price == 0)
+
   @by_sku.get(sku) is some(listed) and listed.any(held => held.unit_price == 0)
 }
 

@@ -59,6 +59,8 @@ fn mailbox(contact: Contact) -> smtp.Mailbox {
 data Row { label: Text, amount: Usd }
 
 fn material_row(line: MaterialLine) -> Row {
+  claim result.amount == line.amount
+
   count = line.material.quantity
   (name, quantity): (Text, Text) = match line.material.kind {
     :shingles => ("Shingles", count.with_noun("bundle", "bundles"))
@@ -71,12 +73,16 @@ fn material_row(line: MaterialLine) -> Row {
 }
 
 fn squares_row(name: Str, bundles: Int, per_square: Price, amount: Usd) -> Row {
+  claim result.amount == amount
+
   unit = if bundles <= 3 { "square" } else { "squares" }
   label = "{name}: {takeoff.squares_text(bundles)} {unit} at {dollars(per_square)} ="
   Row { label, amount }
 }
 
 fn charge_row(line: ChargeLine, bundles: Int) -> Row {
+  claim result.amount == line.amount
+
   match line.charge.per_square {
     some(rate) => squares_row(line.charge.name, bundles, rate, line.amount)
     none => Row { label: "{line.charge.name}:", amount: line.amount }
@@ -84,6 +90,8 @@ fn charge_row(line: ChargeLine, bundles: Int) -> Row {
 }
 
 fn tax_row(quote: Quote) -> Row {
+  claim result.amount == quote.tax
+
   rate = quote.rates.tax_percent.text().without_trailing_zeros()
   Row { label: "Sales tax on materials ({rate}%):", amount: quote.tax }
 }
@@ -93,9 +101,14 @@ fn rows(quote: Quote) -> List<Row> {
   claim result.sum(row => row.amount.units) == quote.total.units
 
   bundles = quote.order.bundles
-  var rows = quote.materials.map(material_row)
-  rows.push(squares_row("Labor", bundles, quote.rates.labor_per_square, quote.labor))
-  rows.append(quote.charges.map(line => charge_row(line, bundles)))
+  materials = quote.materials.map(material_row)
+  labor = squares_row("Labor", bundles, quote.rates.labor_per_square, quote.labor)
+  charges = quote.charges.map(line => charge_row(line, bundles))
+  prove materials.sum(row => row.amount.units) == quote.materials.sum(line => line.amount.units)
+  prove charges.sum(row => row.amount.units) == quote.charges.sum(line => line.amount.units)
+
+  var rows = materials + [labor] + charges
+  prove rows.sum(row => row.amount.units) == quote.total.units - quote.tax.units
   if quote.tax != 0 { rows.push(tax_row(quote)) }
   rows
 }

@@ -32,8 +32,12 @@ claim before mail.try_send_smtp_if(_, _, message, _, _, _) {
 claim before mail.try_send_smtp_if(_, _, _, _, _, _) {
   last cli.read<Options>(_, _, _, _, _) returned options
     and options.command is :send(job_file, send)
-    and last read_json<Job>(job_file) returned job
-    and last read_json<Company>(send.company) returned company
+    and was_composed_for(job_file, send.company)
+}
+
+spec fn was_composed_for(job_file: cli.File, company_file: cli.File) -> Bool {
+  last read_json<Job>(job_file) returned job
+    and last read_json<Company>(company_file) returned company
     and last letter.compose(priced, addressed, sender, _) returned _
     and priced.order.is_for(job)
     and priced.rates == quote.rates_for(job, company)
@@ -224,6 +228,23 @@ fn explained<T>(
 }
 
 fn preview_quote(job_file: cli.File, company_file: cli.File) {
+  // It emails nobody, and doesn't read the mail settings.
+  claim never uses network except [Supplier.place_hold]
+  claim configured_relay never called
+
+  // It prints the letter that `send` would email under the same hold, or else nothing.
+  claim if fails { io.printed() == "".bytes }
+  claim if succeeds {
+    was_composed_for(job_file, company_file)
+      and last Supplier.place_hold returned hold
+      and last issuer.is_still_held(checked) returned true
+      and last letter.compose(priced, _, _, _) returned message
+      and priced.hold == hold
+      and checked == hold
+      and io.printed()
+        == "{message.text}\nNot sent. The materials cost you {letter.dollars(priced.cost())}.\n".bytes
+  }
+
   job = read_json<Job>(job_file)
   company = read_json<Company>(company_file)
   issuer = configured_issuer(company) catch bad { fail explain_setting(bad) }

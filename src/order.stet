@@ -53,13 +53,17 @@ pub spec fn total_of(materials: [Material], sku: Str) -> Int {
   materials.sum(material => if material.sku == sku { material.quantity } else { 0 })
 }
 
+spec fn Order.has_too_many(self) -> Bool {
+  @materials.any(material => total_of(@materials, material.sku) > Int.max_value())
+}
+
 // Returns how many of each SKU the materials need in all, in order of first mention.
 pub fn Order.totals(self) -> Map<Line, Positive> {
   claim if succeeds {
     every sku: Line { (result.get(sku) else 0) == total_of(@materials, sku) }
   }
 
-  claim fails == @materials.any(material => total_of(@materials, material.sku) > Int.max_value())
+  claim fails == @has_too_many()
 
   var totals = Map<Line, Positive>()
   for material in @materials {
@@ -79,6 +83,7 @@ pub spec fn Order.adds_up_to(self, items: [Item]) -> Bool {
 // Returns what the supplier is asked to hold.
 pub fn Order.items(self) -> List<Item> {
   claim if succeeds { @adds_up_to(result) }
+  claim fails == @has_too_many()
 
   @totals().map((sku, quantity) => Item { sku, quantity })
 }

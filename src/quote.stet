@@ -1,7 +1,7 @@
 // Prices a job from the supplier's hold and the roofer's own rates.
 import ./company { Company, Markup }
 import ./hold { Hold, Item }
-import ./job { Charge, Job, Line, TaxPercent }
+import ./job { Charge, Job, Line, Positive, TaxPercent }
 import ./money { Price, Usd }
 import ./order { Material, Order, total_of }
 import ./roof
@@ -47,16 +47,7 @@ pub type Quote {
       + @charges.sum(line => line.amount.units)
       + @tax.units
 
-  // Each of the order's materials has its own line.
-  claim @materials.size == @order.materials.size
-    and every at, line in @materials { line.material == @order.materials[at] }
-
-  // Its unit price is the held price plus the markup, and its amount is its quantity times that.
-  claim every line in @materials {
-    line.held_price.units == @hold.cents_for(line.material.sku)
-      and line.unit_price.units == marked_up_cents(line.held_price.units, @rates)
-      and line.amount.units == line.unit_price.units * line.material.quantity
-  }
+  claim are_lines_for(@materials, @order, @hold, @rates.markup_percent)
 
   // No material is quoted unless the hold covers all of it, along with any others of its SKU.
   claim every line in @materials {
@@ -83,9 +74,20 @@ pub type Quote {
   // Tax is on the materials' lines alone.
   claim @tax.units == tax_cents(@materials.sum(line => line.amount.units), @rates)
 
+// Each of the order's materials has its own line. Its unit price is the held price plus the markup,
+// and its amount is its quantity times that.
+spec fn are_lines_for(lines: [MaterialLine], order: Order, hold: Hold, markup: Markup) -> Bool {
+  lines.size == order.materials.size and every at, line in lines {
+    line.material == order.materials[at]
+      and line.held_price.units == hold.cents_for(line.material.sku)
+      and line.unit_price.units == marked_up_cents(line.held_price.units, markup)
+      and line.amount.units == line.unit_price.units * line.material.quantity
+  }
+}
+
 // The markup is in hundredths of a percent, and half a cent goes up.
-spec fn marked_up_cents(held: Int, rates: Rates) -> Int {
-  (held * (10_000 + rates.markup_percent.units) + 5000) / 10_000
+spec fn marked_up_cents(held: Int, markup: Markup) -> Int {
+  (held * (10_000 + markup.units) + 5000) / 10_000
 }
 
 // The rate is in thousandths of a percent, and half a cent goes up.
@@ -115,6 +117,12 @@ fn material_line(material: Material, held_price: Price, markup: Markup) -> Mater
 }
 
 fn material_lines(order: Order, hold: Hold, markup: Markup) -> List<MaterialLine> {
+  spec is_held = order.materials.all(material => is_priced(material, order, hold))
+  spec cents = order.materials.sum(material => material_cents(material, hold, markup))
+  claim if succeeds { are_lines_for(result, order, hold, markup) }
+  claim if succeeds { is_held and result.sum(line => line.amount.units) == cents }
+  claim if fails { not is_held or cents > Int.max_value() }
+
   prices = hold.price_list()
 
   // This comes first, so that a 0 is reported whatever else is wrong with the hold.
@@ -134,7 +142,10 @@ fn for_squares(bundles: Int, per_square: Price) -> Usd {
   per_square.mul_div(bundles, roof.bundles_per_square, :half_up) else fail TooLarge {}
 }
 
-fn charge_line(charge: Charge, bundles: Int) -> ChargeLine {
+fn charge_line(charge: Charge, bundles: Positive) -> ChargeLine {
+  claim if succeeds { result.amount.units == charge_cents(charge, bundles) }
+  claim fails == (charge_cents(charge, bundles) > Int.max_value())
+
   amount = match charge.per_square {
     some(rate) => for_squares(bundles, rate)
     none => charge.amount else panic("a charge with no rate has an amount")
@@ -152,11 +163,15 @@ spec fn is_priced(material: Material, order: Order, hold: Hold) -> Bool {
     and hold.cents_for(material.sku) > 0
 }
 
-spec fn material_cents(material: Material, hold: Hold, rates: Rates) -> Int {
-  marked_up_cents(hold.cents_for(material.sku), rates) * material.quantity
+spec fn material_cents(material: Material, hold: Hold, markup: Markup) -> Int {
+  claim result >= 0
+
+  marked_up_cents(hold.cents_for(material.sku), markup) * material.quantity
 }
 
-spec fn charge_cents(charge: Charge, bundles: Int) -> Int {
+spec fn charge_cents(charge: Charge, bundles: Positive) -> Int {
+  claim result >= 0
+
   match charge.per_square {
     some(rate) => (rate.units * bundles + 1) / 3
     none => charge.amount?.units else 0
@@ -165,7 +180,7 @@ spec fn charge_cents(charge: Charge, bundles: Int) -> Int {
 
 // What the total would be, if there were no limit to it.
 spec fn total_cents(order: Order, hold: Hold, rates: Rates) -> Int {
-  materials = order.materials.sum(material => material_cents(material, hold, rates))
+  materials = order.materials.sum(material => material_cents(material, hold, rates.markup_percent))
   materials
     + (rates.labor_per_square.units * order.bundles + 1) / 3
     + rates.charges.sum(charge => charge_cents(charge, order.bundles))
@@ -186,6 +201,8 @@ pub fn price(order: Order, hold: Hold, rates: Rates) -> Quote {
   materials = material_lines(order, hold, rates.markup_percent)
   labor = for_squares(order.bundles, rates.labor_per_square)
   charges = rates.charges.map(charge => charge_line(charge, order.bundles))
+  prove charges.sum(line => line.amount.units)
+    == rates.charges.sum(charge => charge_cents(charge, order.bundles))
   taxed = from_cents(materials.sum(line => i128(line.amount.units)))
   tax = tax_on(taxed, rates.tax_percent)
   charged = charges.sum(line => i128(line.amount.units))

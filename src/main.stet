@@ -85,10 +85,9 @@ claim never uses network except [Supplier.place_hold, mail.try_send_smtp_if]
 data Options { command: Command }
 
 type Command =
-  | measure(job: cli.File)  // print the squares and materials that a job needs
-  // place a price hold, and print the quote without sending it
-  | preview(job: cli.File, QuoteOptions)
-  | send(job: cli.File, QuoteOptions)  // place a price hold, and email the homeowner a quote
+  | measure(job: cli.File)                // print the squares and materials that a job needs
+  | preview(job: cli.File, QuoteOptions)  // place a price hold, and only print the quote
+  | send(job: cli.File, QuoteOptions)     // place a price hold, and email the homeowner a quote
 
 data QuoteOptions {
   company: cli.File,  // your name, address for replies, rate for labor and markup

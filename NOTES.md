@@ -65,6 +65,7 @@
 - Each `send` of a job places a new hold and sends a new email, even after a preview.
 - A hold that isn't quoted is left to expire.
 - An unknown field in a job or a company's file is refused, so that a misspelling can't lower a quote.
-  So is a null.
+  So is a null, even for an optional field.
+- A preview that can't be printed doesn't end with 0.
 - Email addresses have to be ASCII. Names and street addresses can be in any script, but
   can't have the invisible marks that set the direction of text.

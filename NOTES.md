@@ -1,15 +1,16 @@
 # Notes
 
 ## Open questions
-- Does "a tax of 0 has no line" also mean a rate above 0 whose tax rounds to $0.00? For now it does,
-  so the email has a line for tax just when there's a cent or more to pay.
+- May a discount take a material below its held price? The ticket allows up to 100%, but rules 7 and
+  10 forbid that, and rule 8 forbids refusing the quote. For now each price stops at its held price.
+  So with a markup of 20% a discount gives about 16.67% at most, and with no markup it gives nothing.
 
 ## Rules that must always hold
 1. I never run short of shingles. A plane's bundles are its plan area, times its pitch multiplier,
    times one plus its waste, rounded up to a third of a square, and never less than that product.
 2. The quote's total is the exact sum of the lines that the homeowner sees, in cents.
-3. The homeowner is quoted all that their roof needs, at the held prices plus my markup, with labor,
-   charges and tax at my rates. The quote goes to nobody else.
+3. The homeowner is quoted all that their roof needs, at the held prices plus my markup, less any
+   discount, with labor, charges and tax at my rates. The quote goes to nobody else.
 4. No quote is emailed before a price hold has been placed for it.
 5. No quote is emailed at or after its hold's expiry, and each one states that expiry, never a later one.
 6. I'm never told that a quote wasn't sent when it may have been, or that it was when it wasn't.
@@ -19,6 +20,10 @@
 9. The supplier is asked for exactly what the job needs, for my number of days.
 10. No material is quoted unless the hold covers all of it, and none for less than its held price.
 11. A preview emails nobody, and shows just the text that `send` would email under the same hold.
+12. A discount never raises a price, and the saving that the email states is exactly what came off the
+    materials' lines.
+13. A job with no discount, or with a discount of 0, is quoted at the held prices plus my markup, and
+    its email says nothing of a discount.
 
 ## Other rules
 - The supplier's API is the one that README.md gives.
@@ -36,11 +41,14 @@
 - A supplier's 0 means that it has no price. If a hold gives 0 for one of the job's SKUs, the message
   names it (the first in the request, if several are 0), whatever else is wrong with its items or its
   expiry. A 0 on any other item doesn't matter, and a labor rate or a charge of 0 is allowed.
-- A material's unit price is its held price plus the markup, to the nearest cent, and its line is its
-  quantity times that. Labor and charges aren't marked up.
-- Tax is on the sum of the materials' lines, rounded once. Half a cent goes up, here and in markup.
+- A material's full price is its held price plus the markup, to the nearest cent. Its unit price is
+  that less the discount, to the nearest cent again, or its held price if that's more. Its line is its
+  quantity times its unit price. Labor and charges aren't marked up or discounted.
+- Tax is on the sum of the materials' lines, rounded once. Half a cent goes up, here and in prices.
+- The saving is what the materials' lines would add up to at their full prices, less what they do add
+  up to, so it has no tax in it. If it's a cent or more, it has its own paragraph just after the total.
 - The email's lines are shingles, underlayment, accessories, labor, charges and tax, with each list in
-  the job's order. A tax of 0 has no line, and its rate has no trailing zeros.
+  the job's order. A tax that rounds to $0.00 has no line, and its rate has no trailing zeros.
 - The email never states my markup, or a held price beside mine. With a markup above 0, it says "We
   are holding" these prices, and not "Our supplier is holding".
 - `preview` places a hold and checks it as `send` does, with the same exit codes and messages. It

@@ -40,6 +40,7 @@ pub data Charge { name: Line, amount: Price? = none, per_square: Price? = none }
 pub Charge is Json { null_is_none = false }
 
 pub type TaxPercent = Decimal(3) where 0 <= it <= 100, "must be 0 to 100"
+pub type Discount = Decimal(2) where 0 <= it <= 100, "must be 0 to 100"
 
 pub data Job is Json {
   homeowner: Contact,
@@ -50,4 +51,5 @@ pub data Job is Json {
   accessories: List<Accessory> = [],
   charges: List<Charge> = [],
   tax_percent: TaxPercent = 0,
+  discount_percent: Discount = 0,
 } where shingles.sku != underlayment.sku, "shingles and underlayment need different SKUs"

@@ -768,6 +768,95 @@ test "a send after a preview places its own hold" {
   })
 }
 
+// ## Discounts
+
+fn set_discount(job: Str, percent: Str) {
+  write_file("job.json", job.replace(`"planes"`, "\"discount_percent\": {percent}, \"planes\""))
+}
+
+test "a discount is 0 to 100, to two places" {
+  percent = each("-5", "-0.01", "100.01", "7.125", "null", `"10%"`)
+  expect_job_refused(`"discount_percent": ` + percent, "discount_percent")
+}
+
+test "a job with a discount is measured as before, and gets as far as the settings" {
+  percent = each("10", "7.25", "100")
+  with_settings(["SUPPLIER_URL", "SUPPLIER_TOKEN", "SMTP", "TZ"], () => {
+    write_file("job.json", whole_job_json)
+    measured = run_command("measure job.json")
+    set_discount(whole_job_json, percent)
+    expect run_command("measure job.json") == measured
+    run = run_preview()
+    expect run.exit_code == 2 and run.stderr.contains("SUPPLIER_URL")
+  })
+}
+
+test "a discount comes off the materials and their tax, but not the request or the cost" {
+  with_whole_job(() => {
+    set_discount(whole_job_json, "10")
+    grant(whole_hold())
+    sent = send_and_read()
+    expect sent.request == whole_request
+    expect sent.text.contains("""
+      Shingles (ARCH-SLATE): 72 bundles at $41.53 = $2,990.16
+      Underlayment (SYN-10): 3 rolls at $122.03 = $366.09
+      Ridge cap (RC-25): 3 at $66.96 = $200.88
+      Eave drip edge (DE-10): 13 at $9.45 = $122.85
+      Pipe boots (BOOT-3): 2 at $15.66 = $31.32
+      Rake drip edge (DE-10): 9 at $9.45 = $85.05
+      Labor: 24 squares at $185.50 = $4,452.00
+      Tear-off: 24 squares at $55.00 = $1,320.00
+      Permit: $250.00
+      Sales tax on materials (8.25%): $313.20
+
+      Total: $10,131.55
+      """)
+
+    expect run_preview()
+      == CommandResult { stdout: "{sent.text}\nNot sent. The materials cost you $3,514.87.\n" }
+  })
+}
+
+test "a discount comes off each unit's marked-up price" {
+  with_tool(() => {
+    set_markup("10")
+    set_discount(job_json, "5")
+    expect send_and_read().text.contains("""
+      Shingles (ARCH-SLATE): 72 bundles at $40.19 = $2,893.68
+      Underlayment (SYN-10): 3 rolls at $118.08 = $354.24
+      Labor: 24 squares at $185.50 = $4,452.00
+
+      Total: $7,699.92
+      """)
+  })
+}
+
+test "a discount that's deeper than the markup is quoted at the held prices" {
+  percent = each("10", "100")
+  with_tool(() => {
+    set_markup("10")
+    set_discount(job_json, percent)
+    expect send_and_read().text.contains("""
+      Shingles (ARCH-SLATE): 72 bundles at $38.45 = $2,768.40
+      Underlayment (SYN-10): 3 rolls at $112.99 = $338.97
+      Labor: 24 squares at $185.50 = $4,452.00
+
+      Total: $7,559.37
+      """)
+  })
+}
+
+test "a discount that takes nothing off changes nothing in the email" {
+  (markup, percent) = each(("20", "0"), ("0", "0"), ("0", "10"), ("10", "0.01"))
+  with_tool(() => {
+    set_markup(markup)
+    hold_at(38.45, 40)
+    sent = send_and_read()
+    set_discount(job_json, percent)
+    expect send_and_read() == sent
+  })
+}
+
 // ## A large job
 
 const barn_json = """

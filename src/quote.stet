@@ -1,16 +1,17 @@
 // Prices a job from the supplier's hold and the roofer's own rates.
 import ./company { Company, Markup }
 import ./hold { Hold, Item }
-import ./job { Charge, Job, Line, Positive, TaxPercent }
+import ./job { Charge, Discount, Job, Line, Positive, TaxPercent }
 import ./money { Price, Usd }
 import ./order { Material, Order, total_of }
 import ./roof
 import ./takeoff { TooLarge }
 
-// All that the roofer adds to the held prices.
+// All that the roofer adds to the held prices, or takes off again.
 pub data Rates {
   labor_per_square: Price,
   markup_percent: Markup = 0,
+  discount_percent: Discount = 0,
   charges: List<Charge> = [],
   tax_percent: TaxPercent = 0,
 }
@@ -18,11 +19,13 @@ pub data Rates {
 pub fn rates_for(job: Job, company: Company) -> Rates {
   claim result.labor_per_square == company.labor_per_square
   claim result.markup_percent == company.markup_percent
+  claim result.discount_percent == job.discount_percent
   claim result.charges == job.charges and result.tax_percent == job.tax_percent
 
   Rates {
     labor_per_square: company.labor_per_square,
     markup_percent: company.markup_percent,
+    discount_percent: job.discount_percent,
     charges: job.charges,
     tax_percent: job.tax_percent,
   }
@@ -47,7 +50,7 @@ pub type Quote {
       + @charges.sum(line => line.amount.units)
       + @tax.units
 
-  claim are_lines_for(@materials, @order, @hold, @rates.markup_percent)
+  claim are_lines_for(@materials, @order, @hold, @rates)
 
   // No material is quoted unless the hold covers all of it, along with any others of its SKU.
   claim every line in @materials {
@@ -60,7 +63,15 @@ pub type Quote {
   // No homeowner is quoted $0.00 for a material.
   claim every line in @materials { line.unit_price > 0 and line.amount > 0 }
 
-  // Each charge has its own line. Labor and charges are at the roofer's rates, with no markup.
+  // A discount never raises a price, and a discount of 0 changes none.
+  claim every line in @materials {
+    full = marked_up_cents(@hold.cents_for(line.material.sku), @rates.markup_percent)
+    line.unit_price.units <= full
+      and if @rates.discount_percent == 0 { line.unit_price.units == full }
+  }
+
+  // Each charge has its own line. Labor and charges are at the roofer's rates, with no markup or
+  // discount.
   claim is_for_squares(@labor, @rates.labor_per_square, @order.bundles)
   claim @charges.size == @rates.charges.size
     and every at, line in @charges { line.charge == @rates.charges[at] }
@@ -74,13 +85,13 @@ pub type Quote {
   // Tax is on the materials' lines alone.
   claim @tax.units == tax_cents(@materials.sum(line => line.amount.units), @rates)
 
-// Each of the order's materials has its own line. Its unit price is the held price plus the markup,
-// and its amount is its quantity times that.
-spec fn are_lines_for(lines: [MaterialLine], order: Order, hold: Hold, markup: Markup) -> Bool {
+// Each of the order's materials has its own line. Its unit price comes from the held price, and its
+// amount is its quantity times that.
+spec fn are_lines_for(lines: [MaterialLine], order: Order, hold: Hold, rates: Rates) -> Bool {
   lines.size == order.materials.size and every at, line in lines {
     line.material == order.materials[at]
       and line.held_price.units == hold.cents_for(line.material.sku)
-      and line.unit_price.units == marked_up_cents(line.held_price.units, markup)
+      and line.unit_price.units == unit_cents(line.held_price.units, rates)
       and line.amount.units == line.unit_price.units * line.material.quantity
   }
 }
@@ -89,6 +100,14 @@ spec fn are_lines_for(lines: [MaterialLine], order: Order, hold: Hold, markup: M
 spec fn marked_up_cents(held: Int, markup: Markup) -> Int {
   (held * (10_000 + markup.units) + 5000) / 10_000
 }
+
+// The discount is in hundredths of a percent, comes off the rounded price, and is rounded likewise.
+spec fn discounted_cents(held: Int, rates: Rates) -> Int {
+  full = marked_up_cents(held, rates.markup_percent)
+  (full * (10_000 - rates.discount_percent.units) + 5000) / 10_000
+}
+
+spec fn unit_cents(held: Int, rates: Rates) -> Int { max(held, discounted_cents(held, rates)) }
 
 // The rate is in thousandths of a percent, and half a cent goes up.
 spec fn tax_cents(taxed: Int, rates: Rates) -> Int {
@@ -105,21 +124,34 @@ pub data NoPrice { sku: Line }
 
 fn from_cents(cents: i128) -> Usd { Usd.units(Int.of(cents) else fail TooLarge {}) }
 
-fn marked_up(held_price: Price, markup: Markup) -> Price {
-  added = held_price.mul_div(markup.units, 100 * 100, :half_up) else fail TooLarge {}
-  from_cents(i128(held_price.units) + added.units)
+// A price before its discount is in an i128 of cents, since only what's quoted has to fit in a Usd.
+fn share_of(cents: i128, hundredths_of_percent: i128) -> i128 {
+  (cents * hundredths_of_percent).div_round(100 * 100, :half_up) else panic("the divisor isn't 0")
 }
 
-fn material_line(material: Material, held_price: Price, markup: Markup) -> MaterialLine {
-  unit_price = marked_up(held_price, markup)
+fn full_price(held_price: Price, rates: Rates) -> i128 {
+  held_price.units + share_of(held_price.units, rates.markup_percent.units)
+}
+
+fn discounted_price(held_price: Price, rates: Rates) -> i128 {
+  share_of(full_price(held_price, rates), 100 * 100 - rates.discount_percent.units)
+}
+
+// A discount stops at the held price, since no material may be quoted for less.
+fn quoted_price(held_price: Price, rates: Rates) -> Price {
+  from_cents(max(discounted_price(held_price, rates), held_price.units))
+}
+
+fn material_line(material: Material, held_price: Price, rates: Rates) -> MaterialLine {
+  unit_price = quoted_price(held_price, rates)
   amount = from_cents(i128(unit_price.units) * material.quantity)
   MaterialLine { material, held_price, unit_price, amount }
 }
 
-fn material_lines(order: Order, hold: Hold, markup: Markup) -> List<MaterialLine> {
+fn material_lines(order: Order, hold: Hold, rates: Rates) -> List<MaterialLine> {
   spec is_held = order.materials.all(material => is_priced(material, order, hold))
-  spec cents = order.materials.sum(material => material_cents(material, hold, markup))
-  claim if succeeds { are_lines_for(result, order, hold, markup) }
+  spec cents = order.materials.sum(material => material_cents(material, hold, rates))
+  claim if succeeds { are_lines_for(result, order, hold, rates) }
   claim if succeeds { is_held and result.sum(line => line.amount.units) == cents }
   claim if fails { not is_held or cents > Int.max_value() }
 
@@ -134,7 +166,7 @@ fn material_lines(order: Order, hold: Hold, markup: Markup) -> List<MaterialLine
   order.materials.map(material => {
     item = Item { sku: material.sku, quantity: totals[material.sku] }
     held_price = prices.price_of(item) else fail NotHeld { item }
-    material_line(material, held_price, markup)
+    material_line(material, held_price, rates)
   })
 }
 
@@ -163,10 +195,10 @@ spec fn is_priced(material: Material, order: Order, hold: Hold) -> Bool {
     and hold.cents_for(material.sku) > 0
 }
 
-spec fn material_cents(material: Material, hold: Hold, markup: Markup) -> Int {
+spec fn material_cents(material: Material, hold: Hold, rates: Rates) -> Int {
   claim result >= 0
 
-  marked_up_cents(hold.cents_for(material.sku), markup) * material.quantity
+  unit_cents(hold.cents_for(material.sku), rates) * material.quantity
 }
 
 spec fn charge_cents(charge: Charge, bundles: Positive) -> Int {
@@ -180,7 +212,7 @@ spec fn charge_cents(charge: Charge, bundles: Positive) -> Int {
 
 // What the total would be, if there were no limit to it.
 spec fn total_cents(order: Order, hold: Hold, rates: Rates) -> Int {
-  materials = order.materials.sum(material => material_cents(material, hold, rates.markup_percent))
+  materials = order.materials.sum(material => material_cents(material, hold, rates))
   materials
     + (rates.labor_per_square.units * order.bundles + 1) / 3
     + rates.charges.sum(charge => charge_cents(charge, order.bundles))
@@ -198,7 +230,7 @@ pub fn price(order: Order, hold: Hold, rates: Rates) -> Quote {
     == (not order.materials.all(material => is_priced(material, order, hold))
       or total_cents(order, hold, rates) > Int.max_value())
 
-  materials = material_lines(order, hold, rates.markup_percent)
+  materials = material_lines(order, hold, rates)
   labor = for_squares(order.bundles, rates.labor_per_square)
   charges = rates.charges.map(charge => charge_line(charge, order.bundles))
   prove charges.sum(line => line.amount.units)

@@ -59,6 +59,10 @@ test "charges that are too large to count are refused" {
   expect price_at(Rates { labor_per_square: 0, charges: [charge, charge] }) fails TooLarge(_)
 }
 
+fn marked_up(held_price: Price, markup_percent: Markup, less: Discount = 0) -> Price {
+  quoted_price(held_price, Rates { labor_per_square: 0, markup_percent, discount_percent: less })
+}
+
 test "a markup is rounded to the nearest cent, and half a cent goes up" {
   expect marked_up(38.45, 10) == 42.30 and marked_up(38.35, 10) == 42.19
   expect marked_up(38.44, 10) == 42.28 and marked_up(49.99, 0.01) == 49.99
@@ -68,6 +72,33 @@ test "a markup is rounded to the nearest cent, and half a cent goes up" {
 test "a markup that's too large to count is refused" {
   markup_percent: Markup = company.Percent.units(Int.max_value())
   expect price_at(Rates { labor_per_square: 0, markup_percent }) fails TooLarge(_)
+}
+
+test "a discount comes off the rounded price, and half a cent of the new price goes up" {
+  // 42.30 less 5% is 40.185. It would be 40.18 from the unrounded 42.295, or with 2.115 rounded up.
+  expect marked_up(38.45, 10, less: 5) == 40.19 and marked_up(112.99, 10, less: 5) == 118.08
+  expect marked_up(25, 100, less: 0.01) == 50.00 and marked_up(25.01, 100, less: 0.01) == 50.01
+}
+
+test "a discount stops at the held price" {
+  expect marked_up(100, 25, less: 19.99) == 100.01
+  expect marked_up(100, 25, less: each(20, 20.01, 100)) == 100
+  expect marked_up(38.45, 0, less: 10) == 38.45 and marked_up(0.01, 20, less: 100) == 0.01
+}
+
+test "a total that fits is quoted, even if it would be too large without its discount" {
+  markup_percent: Markup = company.Percent.units(Int.max_value())
+  expect price_at(Rates { labor_per_square: 0, markup_percent, discount_percent: 100 }).total
+    == 3107.37
+}
+
+test "the largest price, markup and discount are refused, and don't overflow" {
+  most = Int.max_value()
+  expect marked_up(
+    Usd.units(most),
+    company.Percent.units(most),
+    less: each(0, 0.01, 99.99),
+  ) fails TooLarge(_)
 }
 
 test "tax is rounded once, on the sum of the materials' lines" {

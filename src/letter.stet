@@ -118,6 +118,20 @@ fn listing(quote: Quote) -> Text {
   rows(quote).map(row => "{row.label} {dollars(row.amount)}").join("\n")
 }
 
+fn dollars_from_cents(cents: i128) -> Text {
+  "${(cents / 100).text().with_commas()}.{Int(cents % 100).zero_pad(2)}"
+}
+
+// The total, and then the saving if there is one.
+fn summary(quote: Quote) -> Text {
+  total = "Total: {dollars(quote.total)}"
+  saved = quote.cents_saved()
+  if saved == 0 { return total }
+
+  amount = dollars_from_cents(saved)
+  "{total}\n\nThese prices include your discount, which saves you {amount} on materials."
+}
+
 fn body(quote: Quote, job: Job, sender: Contact, local: Zone) -> Text {
   // The prices are only the supplier's if nothing has been added to them.
   who_is = if quote.rates.markup_percent > 0 { "We are" } else { "Our supplier is" }
@@ -129,7 +143,7 @@ fn body(quote: Quote, job: Job, sender: Contact, local: Zone) -> Text {
 
     {listing(quote)}
 
-    Total: {dollars(quote.total)}
+    {summary(quote)}
 
     A square is 100 square feet of roof. The quantities allow for slope and waste.
 
@@ -157,6 +171,15 @@ pub fn compose(quote: Quote, job: Job, sender: Contact, local: Zone) -> smtp.Mai
   claim result.text.contains("\n\n{listing(quote)}\n\nTotal: {dollars(quote.total)}\n")
   claim result.text.contains("expire on {time_text(quote.hold.expires_at, local)}.\n")
   claim result.html is none
+
+  // The saving comes just after the total, if it's a cent or more.
+  claim if quote.cents_saved() > 0 {
+    result.text.contains(
+      "\nTotal: {dollars(quote.total)}\n\nThese prices include your discount, which saves you {dollars_from_cents(quote.cents_saved())} on materials.\n\n"
+    )
+  } else {
+    result.text.contains("\nTotal: {dollars(quote.total)}\n\nA square is ")
+  }
 
   smtp.Mail {
     sender: mailbox(sender),

@@ -810,6 +810,10 @@ test "a discount comes off the materials and their tax, but not the request or t
       Sales tax on materials (8.25%): $313.20
 
       Total: $10,131.55
+
+      These prices include your discount, which saves you $421.50 on materials.
+
+      A square is 100 square feet of roof. The quantities allow for slope and waste.
       """)
 
     expect run_preview()
@@ -827,6 +831,8 @@ test "a discount comes off each unit's marked-up price" {
       Labor: 24 squares at $185.50 = $4,452.00
 
       Total: $7,699.92
+
+      These prices include your discount, which saves you $170.55 on materials.
       """)
   })
 }
@@ -842,7 +848,25 @@ test "a discount that's deeper than the markup is quoted at the held prices" {
       Labor: 24 squares at $185.50 = $4,452.00
 
       Total: $7,559.37
+
+      These prices include your discount, which saves you $311.10 on materials.
       """)
+  })
+}
+
+test "a saving of one cent is stated" {
+  with_tool(() => {
+    set_markup("10")
+    set_discount(porch_json(`"tax_percent": 0`), "0.01")  // It comes off the one roll alone.
+    expect send_and_read().text.contains("which saves you $0.01 on materials.")
+  })
+}
+
+test "a saving is exact, even if it's more than any total could be" {
+  with_tool(() => {
+    set_markup("90000000000000000")
+    set_discount(job_json, "100")
+    expect send_and_read().text.contains("saves you $2,796,633,000,000,000,000.00 on materials.")
   })
 }
 

@@ -249,3 +249,22 @@ pub fn Quote.cost(self) -> Usd {
 
   @materials.sum(line => line.held_price * line.material.quantity)
 }
+
+// What the discount took off the materials' lines. It can be too large for a Usd, though the total
+// isn't.
+pub fn Quote.cents_saved(self) -> i128 {
+  claim result
+    == @order.materials.sum(material => full_cents(material, @hold, @rates))
+      - @materials.sum(line => line.amount.units)
+  claim result >= 0
+  claim if @rates.discount_percent == 0 { result == 0 }
+
+  @materials.sum(line => {
+    full_price(line.held_price, @rates) * line.material.quantity - line.amount.units
+  })
+}
+
+// What a material's line would be with no discount.
+spec fn full_cents(material: Material, hold: Hold, rates: Rates) -> Int {
+  marked_up_cents(hold.cents_for(material.sku), rates.markup_percent) * material.quantity
+}

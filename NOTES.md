@@ -47,6 +47,8 @@
 - Tax is on the sum of the materials' lines, rounded once. Half a cent goes up, here and in prices.
 - The saving is what the materials' lines would add up to at their full prices, less what they do add
   up to, so it has no tax in it. If it's a cent or more, it has its own paragraph just after the total.
+- If a held price kept any of the discount from being given, `preview` and `send` say so on standard
+  error, and still end with 0.
 - The email's lines are shingles, underlayment, accessories, labor, charges and tax, with each list in
   the job's order. A tax that rounds to $0.00 has no line, and its rate has no trailing zeros.
 - The email never states my markup, or a held price beside mine. With a markup above 0, it says "We

@@ -226,6 +226,15 @@ fn explained<T>(
   }
 }
 
+// Without this, the roofer might promise a discount that the quote doesn't give.
+fn warn_if_limited(priced: quote.Quote) {
+  if not priced.is_discount_limited() { return }
+
+  io.print_error(
+    "roofquote: the quote gives less than discount_percent, since no material goes below its held price"
+  )
+}
+
 fn preview_quote(job_file: cli.File, company_file: cli.File) {
   // It emails nobody, and doesn't read the mail settings.
   claim never uses network except [Supplier.place_hold]
@@ -251,6 +260,7 @@ fn preview_quote(job_file: cli.File, company_file: cli.File) {
   draft = explained(issuer.local, () => issuer.preview(job))
   cost = letter.dollars(draft.quote.cost())
   Console.print("{draft.message.text}\nNot sent. The materials cost you {cost}.")
+  warn_if_limited(draft.quote)
 }
 
 fn send_quote(job_file: cli.File, company_file: cli.File) {
@@ -269,6 +279,7 @@ fn send_quote(job_file: cli.File, company_file: cli.File) {
 
   // The email has gone, so lost output mustn't make the run look like a failure.
   io.write_stdout("{summary}\n") catch e { io.print_error("roofquote: {e.unquoted()}\n{summary}") }
+  warn_if_limited(sent)
 }
 
 spec fn was_accepted() -> Bool { last mail.try_send_smtp_if returned :done(_) }

@@ -854,6 +854,28 @@ test "a discount that's deeper than the markup is quoted at the held prices" {
   })
 }
 
+test "the roofer is warned just if the held price kept some of the discount from being given" {
+  warning = "roofquote: the quote gives less than discount_percent, "
+    + "since no material goes below its held price\n"
+
+  // At 16.67% both prices come to just the held ones. At 16.68%, only the roll's would be less.
+  (markup, percent, is_limited) = each(
+    ("20", "16.67", false),
+    ("20", "16.68", true),
+    ("20", "100", true),
+    ("0", "10", true),
+    ("0", "0", false),
+  )
+  with_tool(() => {
+    set_markup(markup)
+    set_discount(job_json, percent)
+    hold_at(20, 112.99)
+    for run in [run_preview(), run_send()] {
+      expect run.exit_code == 0 and run.stderr == if is_limited { warning } else { "" }
+    }
+  })
+}
+
 test "a saving of one cent is stated" {
   with_tool(() => {
     set_markup("10")

@@ -250,6 +250,11 @@ pub fn Quote.cost(self) -> Usd {
   @materials.sum(line => line.held_price * line.material.quantity)
 }
 
+// Says whether some material got less than the whole discount, since it stopped at the held price.
+pub fn Quote.is_discount_limited(self) -> Bool {
+  @materials.any(line => line.unit_price.units > discounted_price(line.held_price, @rates))
+}
+
 // What the discount took off the materials' lines. It can be too large for a Usd, though the total
 // isn't.
 pub fn Quote.cents_saved(self) -> i128 {

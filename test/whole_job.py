@@ -56,19 +56,22 @@ def dollars(amount):
 
 
 def model(job, company):
-    """Gives the request's items, the quote's lines, its total and the cost, for the example's roof."""
+    """Gives the request's items, the quote's lines, total, saving and cost, for the example's roof."""
     materials = [("Shingles", "ARCH-SLATE", 72, " bundles"), ("Underlayment", "SYN-10", 3, " rolls")]
     for item in job["accessories"]:
         count = item.get("quantity") or math.ceil(exact(item["feet"]) / exact(item["feet_per_unit"]))
         materials.append((item["name"], item["sku"], count, ""))
 
-    asked, lines, cost = {}, [], 0
+    asked, lines, cost, undiscounted = {}, [], 0, 0
     for name, sku, count, unit in materials:
         held = exact(stand_ins.PRICES[sku])
-        price = to_cent(held * (1 + exact(company["markup_percent"]) / 100))
+        full = to_cent(held * (1 + exact(company["markup_percent"]) / 100))
+        price = max(held, to_cent(full * (1 - exact(job.get("discount_percent", 0)) / 100)))
         lines.append((f"{name} ({sku}): {count:,}{unit} at {dollars(price)} =", count * price))
         asked[sku] = asked.get(sku, 0) + count
         cost += count * held
+        undiscounted += count * full
+    saving = undiscounted - sum(amount for _, amount in lines)
     tax = to_cent(sum(amount for _, amount in lines) * exact(job["tax_percent"]) / 100)
 
     for charge in [{"name": "Labor", "per_square": company["labor_per_square"]}] + job["charges"]:
@@ -81,13 +84,14 @@ def model(job, company):
         lines.append((f"Sales tax on materials ({job['tax_percent']:g}%):", tax))
 
     shown = "\n".join(f"{label} {dollars(amount)}" for label, amount in lines)
-    return list(asked.items()), shown, dollars(sum(amount for _, amount in lines)), dollars(cost)
+    total = sum(amount for _, amount in lines)
+    return list(asked.items()), shown, dollars(total), saving, dollars(cost)
 
 
 def check(job, company):
     pathlib.Path("job.json").write_text(json.dumps(job))
     pathlib.Path("company.json").write_text(json.dumps(company))
-    asked, shown, total, cost = model(job, company)
+    asked, shown, total, saving, cost = model(job, company)
     requests.clear()
 
     preview = run("preview", relay)
@@ -97,7 +101,9 @@ def check(job, company):
     assert requests == [asked, asked]
 
     text = stand_ins.inbox.get_nowait().get_content().replace("\r\n", "\n")
-    assert text.split("\n\n")[2:4] == [shown, f"Total: {total}"], text[:2000]
+    saved = f"These prices include your discount, which saves you {dollars(saving)} on materials."
+    expected = [shown, f"Total: {total}"] + ([saved] if saving else [])
+    assert text.split("\n\n")[2:-3] == expected, text[:2000]
     assert ("We are" if company["markup_percent"] else "Our supplier is") + " holding" in text
     assert preview.stdout == f"{text}\nNot sent. The materials cost you {cost}.\n"
     return total, cost
@@ -106,6 +112,7 @@ def check(job, company):
 job = json.loads((example / "whole_job.json").read_text(encoding="utf-8"))
 company = json.loads((example / "company_with_markup.json").read_text(encoding="utf-8"))
 assert check(job, company) == ("$10,587.82", "$3,514.87")
+assert check({**job, "discount_percent": 10}, company) == ("$10,131.55", "$3,514.87")
 
 # The runtime reads SMTP too, for the program's limits, and mustn't stop a preview over it.
 for smtp in [None, "", "log", "no relay", "a:b:c", "relay.example:99999", "ann:pw@relay.example:25"]:
@@ -144,7 +151,8 @@ def check_random(size, sku_count):
         "tax_percent": rng.choice([0, 50, 100, rng.randint(1, 100_000) / 1000]),
     }
     markup = rng.choice([0, 10, 50, hundredths(1, 30_000)])
-    check({**job, **additions}, {**company, "markup_percent": markup})
+    for discount in [0, rng.choice([5, 100, hundredths(1, 1000), hundredths(1, 10_000)])]:
+        check({**job, **additions, "discount_percent": discount}, {**company, "markup_percent": markup})
 
 
 for size in range(40):

@@ -122,14 +122,19 @@ fn dollars_from_cents(cents: i128) -> Text {
   "${(cents / 100).text().with_commas()}.{Int(cents % 100).zero_pad(2)}"
 }
 
-// The total, and then the saving if there is one.
-fn summary(quote: Quote) -> Text {
-  total = "Total: {dollars(quote.total)}"
+// It begins with the blank line that sets it apart, and is empty if nothing was saved.
+fn saving_paragraph(quote: Quote) -> Text {
+  claim if quote.cents_saved() >= 1 {
+    result.contains(" saves you {dollars_from_cents(quote.cents_saved())} on materials.")
+  } else {
+    result == ""
+  }
+
   saved = quote.cents_saved()
-  if saved == 0 { return total }
+  if saved == 0 { return "" }
 
   amount = dollars_from_cents(saved)
-  "{total}\n\nThese prices include your discount, which saves you {amount} on materials."
+  "\nThese prices include your discount, which saves you {amount} on materials.\n"
 }
 
 fn body(quote: Quote, job: Job, sender: Contact, local: Zone) -> Text {
@@ -143,8 +148,8 @@ fn body(quote: Quote, job: Job, sender: Contact, local: Zone) -> Text {
 
     {listing(quote)}
 
-    {summary(quote)}
-
+    Total: {dollars(quote.total)}
+    {saving_paragraph(quote)}
     A square is 100 square feet of roof. The quantities allow for slope and waste.
 
     {who_is} holding these prices for you, under hold {quote.hold.id}.
@@ -172,14 +177,8 @@ pub fn compose(quote: Quote, job: Job, sender: Contact, local: Zone) -> smtp.Mai
   claim result.text.contains("expire on {time_text(quote.hold.expires_at, local)}.\n")
   claim result.html is none
 
-  // The saving comes just after the total, if it's a cent or more.
-  claim if quote.cents_saved() > 0 {
-    result.text.contains(
-      "\nTotal: {dollars(quote.total)}\n\nThese prices include your discount, which saves you {dollars_from_cents(quote.cents_saved())} on materials.\n\n"
-    )
-  } else {
-    result.text.contains("\nTotal: {dollars(quote.total)}\n\nA square is ")
-  }
+  // Any saving comes just after the total.
+  claim result.text.contains("Total: {dollars(quote.total)}\n{saving_paragraph(quote)}\nA square")
 
   smtp.Mail {
     sender: mailbox(sender),

@@ -130,6 +130,8 @@ fn share_of(cents: i128, hundredths_of_percent: i128) -> i128 {
 }
 
 fn full_price(held_price: Price, rates: Rates) -> i128 {
+  claim result == marked_up_cents(held_price.units, rates.markup_percent)
+
   held_price.units + share_of(held_price.units, rates.markup_percent.units)
 }
 
@@ -139,10 +141,23 @@ fn discounted_price(held_price: Price, rates: Rates) -> i128 {
 
 // A discount stops at the held price, since no material may be quoted for less.
 fn quoted_price(held_price: Price, rates: Rates) -> Price {
+  claim if succeeds { result.units == unit_cents(held_price.units, rates) }
+  claim fails == (unit_cents(held_price.units, rates) > Int.max_value())
+
   from_cents(max(discounted_price(held_price, rates), held_price.units))
 }
 
 fn material_line(material: Material, held_price: Price, rates: Rates) -> MaterialLine {
+  spec cents = unit_cents(held_price.units, rates)
+  claim if succeeds {
+    result.material == material
+      and result.held_price == held_price
+      and result.unit_price.units == cents
+      and result.amount.units == cents * material.quantity
+  }
+
+  claim fails == (cents * material.quantity > Int.max_value())
+
   unit_price = quoted_price(held_price, rates)
   amount = from_cents(i128(unit_price.units) * material.quantity)
   MaterialLine { material, held_price, unit_price, amount }
@@ -163,6 +178,12 @@ fn material_lines(order: Order, hold: Hold, rates: Rates) -> List<MaterialLine> 
   }
 
   totals = order.totals()
+  prove every material in order.materials {
+    if hold.covers(material.sku, total_of(order.materials, material.sku)) {
+      hold.cents_for(material.sku) > 0
+    }
+  }
+
   order.materials.map(material => {
     item = Item { sku: material.sku, quantity: totals[material.sku] }
     held_price = prices.price_of(item) else fail NotHeld { item }

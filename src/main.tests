@@ -9,7 +9,10 @@ import server/scenarios {
 import ./hold { HeldItem, Hold }
 import ./job { Positive }
 import ./money { Price }
-import ./samples { company_json, job_json, porch_json, sample_hold, whole_job_json }
+import ./samples {
+  company_json, hold_json, job_json, listing_json, porch_json, rolls_json, sample_hold,
+  shingles_json, whole_job_json,
+}
 
 // `holds` has each hold that was placed, by its idempotency key.
 shared type FakeSupplier { holds: Map<Text, Hold> = Map() }
@@ -765,6 +768,29 @@ test "a send after a preview places its own hold" {
   with_tool(() => {
     expect run_preview().stdout.contains("under hold H-1.")
     expect send_and_read().text.contains("under hold H-2.")
+  })
+}
+
+// ## Odd holds
+
+fn reply_with(hold: Str) { set_peer_behavior("supplier", Behavior { body: hold }) }
+
+test "items that the job didn't ask for change nothing" {
+  items: List<Text> = [
+    shingles_json,
+    rolls_json,
+    listing_json("DELIVERY", "0", "0"),
+    listing_json("REBATE", "1", "-5"),
+    listing_json("FUEL", "1", "0.125"),
+    listing_json("PALLET", "1", "null"),
+    `{"note": "thanks"}`,
+  ]
+  with_tool(() => {
+    reply_with(hold_json([shingles_json, rolls_json]))
+    usual = send_and_read()
+    reply_with(hold_json(items))
+    expect send_and_read() == usual and usual.text.contains("Total: $7,559.37")
+    expect run_preview().stdout.ends_with("The materials cost you $3,107.37.\n")
   })
 }
 

@@ -32,3 +32,15 @@ pub fn sample_hold(expires_at: Moment) -> Hold {
     ],
   }
 }
+
+// An item of a supplier's reply, with its quantity and price just as they're written here.
+pub fn listing_json(sku: Str, quantity: Str, unit_price: Str) -> Text {
+  `{"sku": ` + json.quote(sku) + `, "quantity": ` + quantity + `, "unit_price": ` + unit_price + `}`
+}
+
+pub const shingles_json = `{"sku": "ARCH-SLATE", "quantity": 72, "unit_price": 38.45}`
+pub const rolls_json = `{"sku": "SYN-10", "quantity": 3, "unit_price": 112.99}`
+
+pub fn hold_json(items: [Text], expires_at: Str = "2038-07-05T23:00:00Z") -> Text {
+  `{"id": "H-1042", "expires_at": "` + expires_at + `", "items": [` + items.join(", ") + `]}`
+}

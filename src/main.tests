@@ -1,6 +1,7 @@
 // These tests run the real main on a simulated machine, with a fake supplier and mail relay. Each
 // test begins on Monday 2027-03-01 at 09:00 UTC.
 import json
+import sim
 import tasks
 import server/scenarios {
   Behavior, CommandResult, FakeResponse, OutgoingCall, PeerRequest, Peers, checkpoint,
@@ -8,7 +9,7 @@ import server/scenarios {
 }
 import ./hold { HeldItem, Hold }
 import ./job { Positive }
-import ./money { Price }
+import ./money { Price, Usd }
 import ./samples {
   company_json, hold_json, job_json, listing_json, porch_json, rolls_json, sample_hold,
   shingles_json, whole_job_json,
@@ -791,6 +792,60 @@ test "items that the job didn't ask for change nothing" {
     reply_with(hold_json(items))
     expect send_and_read() == usual and usual.text.contains("Total: $7,559.37")
     expect run_preview().stdout.ends_with("The materials cost you $3,107.37.\n")
+  })
+}
+
+type FieldName = sku | quantity | unit_price | note
+
+// An item can be any JSON at all, or an object that has, lacks or repeats any of the usual fields.
+type StrayItem = anything(json.Sample) | fields(List<(FieldName, json.Sample)>)
+
+fn StrayItem.json(self) -> Text {
+  match self {
+    :anything(sample) => sample.tree().json()
+    :fields(fields) => {
+      members = fields.map(((field, value)) => "\"{field.name}\": {value.tree().json()}")
+      "\{{members.join(", ")}\}"
+    }
+  }
+}
+
+type Spare = Int where 0 <= it <= 1_000_000
+type Cents = Int where 1 <= it <= 1_000_000_000
+
+// JSON has several ways to write one number.
+type Notation = plain | trailing_zeros | exponent
+
+fn Notation.write(self, hundredths: Int) -> Text {
+  match self {
+    :plain => Usd.units(hundredths).text().without_trailing_zeros()
+    :trailing_zeros => "{Usd.units(hundredths).text()}0"
+    :exponent => "{hundredths}e-2"
+  }
+}
+
+// A listing that has at least what the job needs.
+data Enough { spare: Spare, cents: Cents, notation: Notation }
+
+fn Enough.json(self, sku: Str, needed: Int) -> Text {
+  listing_json(sku, @notation.write(100 * (needed + @spare)), @notation.write(@cents))
+}
+
+test "a hold that has enough of each SKU, at whole cents, is quoted whatever else it lists" (
+  shingles: Enough,
+  rolls: Enough,
+  strays: List<StrayItem>,
+) {
+  var items = strays
+    .map(stray => stray.json())
+    .filter(item => not item.contains(`"ARCH-SLATE"`) and not item.contains(`"SYN-10"`))
+  items.insert(Sim.below(items.size + 1), shingles.json("ARCH-SLATE", 72))
+  items.insert(Sim.below(items.size + 1), rolls.json("SYN-10", 3))
+  cost = letter.dollars(Usd.units(72 * shingles.cents + 3 * rolls.cents))
+  with_tool(() => {
+    reply_with(hold_json(items))
+    run = run_preview()
+    expect run.exit_code == 0 and run.stdout.ends_with("The materials cost you {cost}.\n")
   })
 }
 

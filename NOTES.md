@@ -15,8 +15,8 @@
 5. No quote is emailed at or after its hold's expiry, and each one states that expiry, never a later one.
 6. I'm never told that a quote wasn't sent when it may have been, or that it was when it wasn't.
 7. No homeowner is quoted $0.00 for a material.
-8. A hold that lists each of the job's SKUs once, with enough of it and at a cent or more, is
-   quoted, unless it has 16 minutes or less left or the total is too large to count.
+8. A hold that lists each of the job's SKUs once, with enough whole units, at whole cents above 0, is
+   quoted whatever else it lists, unless it has 16 minutes or less left or is too large to count.
 9. The supplier is asked for exactly what the job needs, for my number of days.
 10. No material is quoted unless the hold covers all of it, and none for less than its held price.
 11. A preview emails nobody, and shows just the text that `send` would email under the same hold.
@@ -40,7 +40,9 @@
   of first mention. A hold that has less than a sum, or lists one of those SKUs twice, isn't quoted.
 - A supplier's 0 means that it has no price. If a hold gives 0 for one of the job's SKUs, the message
   names it (the first in the request, if several are 0), whatever else is wrong with its items or its
-  expiry. A 0 on any other item doesn't matter, and a labor rate or a charge of 0 is allowed.
+  expiry. A labor rate or a charge of 0 is allowed.
+- An item that doesn't name one of the job's SKUs is ignored, whatever else it has or lacks. The reply
+  as a whole still has to be JSON, so a `NaN` anywhere in it ends the run with 3.
 - A material's full price is its held price plus the markup, to the nearest cent. Its unit price is
   that less the discount, to the nearest cent again, or its held price if that's more. Its line is its
   quantity times its unit price. Labor and charges aren't marked up or discounted.

@@ -795,6 +795,14 @@ test "items that the job didn't ask for change nothing" {
   })
 }
 
+test "what the job doesn't need may be nested to any depth" {
+  deep = "[".repeat(20_000) + "]".repeat(20_000)
+  with_tool(() => {
+    reply_with(hold_json([deep, shingles_json, rolls_json.replace(`}`, `, "lots": ` + deep + `}`)]))
+    expect_quote_for("$7,559.37")
+  })
+}
+
 type FieldName = sku | quantity | unit_price | note
 
 // An item can be any JSON at all, or an object that has, lacks or repeats any of the usual fields.

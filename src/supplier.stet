@@ -1,9 +1,11 @@
 // The supplier's server. README.md gives its API.
+import error
 import json { Json }
 import uuid
 import web
 import ./hold { Hold, Item }
 import ./job { Positive }
+import ./reply { read_hold }
 
 pub type Supplier { api: web.Client }
 
@@ -35,9 +37,12 @@ pub fn Supplier.place_hold(self, items: List<Item>, days: Positive) -> Hold {
 
   // A hold is only ever what the supplier's server sent as it granted one.
   claim if succeeds {
-    last web.Client.send returned :response(reply)
-      and reply.status is 200 | 201
-      and reply.parse_json<Hold>() == result
+    last web.Client.send returned :response(granted)
+      and granted.status is 200 | 201
+      and last read_hold(given, asked) returned hold
+      and identical(given, granted)
+      and asked == items
+      and hold == result
   }
 
   key = "{uuid.v4(Random.bytes(16))}"
@@ -47,8 +52,11 @@ pub fn Supplier.place_hold(self, items: List<Item>, days: Positive) -> Hold {
   sent = @api.send("/holds", call)
   :response(response) = sent else fail HoldFailure.unconfirmed("{sent.describe()}")
   match response.status {
-    200 | 201 => response.parse_json<Hold>() catch e {
-      fail HoldFailure.unconfirmed(e.operator_message())
+    200 | 201 => read_hold(response, items) catch e {
+      fail HoldFailure.unconfirmed(match e {
+        error.Error(wrong) => wrong.operator_message()
+        json.Error(wrong) => "items{wrong.path}: {wrong.reason}"
+      })
     }
     422 => {
       refusal = json.try_decode<Refusal>(response.body.utf8_lossy())

@@ -857,6 +857,49 @@ test "a hold that has enough of each SKU, at whole cents, is quoted whatever els
   })
 }
 
+// Expects both commands to refuse this hold in the same way, and returns their message.
+fn refusal_of(hold: Str, exit_code: Int) -> Text {
+  reply_with(hold)
+  message = refusal(exit_code)
+  expect run_preview() == CommandResult { exit_code, stderr: message }
+  message
+}
+
+const no_offset = "2038-07-05T23:00:00"
+
+test "a SKU that's sold out, or has a wrong quantity or price, is named" {
+  (quantity, price) =
+    each(("0", each("0", "112.99", "null")), ("3.5", "112.99"), ("3", each("-5", "112.995")))
+  with_tool(() => {
+    hold = hold_json([shingles_json, listing_json("SYN-10", quantity, price)])
+    expect refusal_of(hold, 1).contains("SYN-10")
+  })
+}
+
+test "a SKU that's listed again as sold out is named" {
+  with_tool(() => {
+    hold = hold_json([shingles_json, rolls_json, listing_json("SYN-10", "0", "112.99")])
+    expect refusal_of(hold, 1).contains("SYN-10")
+  })
+}
+
+test "a price of 0 is named before a sold-out SKU or an expiry with no offset" {
+  items: List<Text> = [
+    listing_json("ARCH-SLATE", "72", "0"),
+    listing_json("SYN-10", each("3", "0"), "112.99"),
+  ]
+  hold = each(hold_json(items), hold_json(items, no_offset))
+  with_tool(() => {
+    expect refusal_of(hold, 1).ends_with("the supplier gave no price for ARCH-SLATE\n")
+  })
+}
+
+test "with the usual items, an expiry with no offset ends with 3" {
+  with_tool(() => {
+    expect refusal_of(hold_json([shingles_json, rolls_json], no_offset), 3).contains("expires_at")
+  })
+}
+
 // ## Discounts
 
 fn set_discount(job: Str, percent: Str) {

@@ -900,6 +900,91 @@ test "with the usual items, an expiry with no offset ends with 3" {
   })
 }
 
+// Each is what an item has after its SKU. No good quantity is too few for either of the products.
+table QuantityField | written: Str                         | is_good: Bool {
+  plenty            | `, "quantity": 100`                  | true
+  too_few           | `, "quantity": 2`                    | false
+  sold_out          | `, "quantity": 0`                    | false
+  negative          | `, "quantity": -100`                 | false
+  fraction          | `, "quantity": 100.5`                | false
+  uncountable       | `, "quantity": 1e30`                 | false
+  words             | `, "quantity": "plenty"`             | false
+  null              | `, "quantity": null`                 | false
+  missing           | ""                                   | false
+  repeated          | `, "quantity": 100, "quantity": 200` | false
+}
+
+table PriceField | written: Str                              | is_good: Bool {
+  cents          | `, "unit_price": 38.45`                   | true
+  in_quotes      | `, "unit_price": "38.45"`                 | true
+  zero           | `, "unit_price": 0.00`                    | false
+  negative       | `, "unit_price": -5`                      | false
+  fraction       | `, "unit_price": 0.001`                   | false
+  uncountable    | `, "unit_price": 1e30`                    | false
+  object         | `, "unit_price": {"usd": 5}`              | false
+  null           | `, "unit_price": null`                    | false
+  missing        | ""                                        | false
+  repeated       | `, "unit_price": 38.45, "unit_price": 50` | false
+}
+
+// The ways that a hold can list one of the job's SKUs.
+type Listed =
+  | usual
+  | absent
+  | once(QuantityField, PriceField)
+  | twice(QuantityField, PriceField)  // The other listing is a usual one.
+  | with_another_sku
+
+fn Listed.items(self, sku: Str) -> List<Text> {
+  start = `{"sku": ` + json.quote(sku)
+  usual = listing_json(sku, "100", "38.45")
+  match self {
+    :usual => [usual]
+    :absent => []
+    :once(quantity, price) => [start + quantity.written + price.written + `}`]
+    :twice(quantity, price) => [usual, start + quantity.written + price.written + `}`]
+    :with_another_sku => [usual.replace(`}`, `, "sku": "DELIVERY"}`)]
+  }
+}
+
+fn Listed.has_zero(self) -> Bool { self is :once(_, :zero) | :twice(_, :zero) }
+
+fn Listed.is_good(self) -> Bool {
+  self is :usual or (self is :once(quantity, price) and quantity.is_good and price.is_good)
+}
+
+table Unreadable | right: Str   | wrong: Str {
+  no_offset      | "00:00Z"     | "00:00"
+  no_expiry      | "expires_at" | "until"
+  two_expiries   | `"items"`    | `"expires_at": "2039-07-05T23:00:00Z", "items"`
+  blank_id       | "H-1042"     | " "
+  id_is_a_number | `"H-1042"`   | "1042"
+}
+
+test "a 0 is named first, then an unreadable id or expiry, and then any SKU that isn't held" (
+  shingles: Listed,
+  rolls: Listed,
+  unreadable: Unreadable?,
+) {
+  var hold = hold_json(rolls.items("SYN-10") + shingles.items("ARCH-SLATE"))
+  if unreadable is some(flaw) { hold = hold.replace(flaw.right, flaw.wrong) }
+
+  products = [(shingles, "ARCH-SLATE"), (rolls, "SYN-10")]
+  with_tool(() => {
+    if products.first_where(((listed, _)) => listed.has_zero()) is some((_, sku)) {
+      expect refusal_of(hold, 1).ends_with("the supplier gave no price for {sku}\n")
+    } else if unreadable is not none {
+      expect refusal_of(hold, 3).contains("the supplier didn't confirm a hold")
+    } else if products.first_where(((listed, _)) => not listed.is_good()) is some((_, sku)) {
+      message = refusal_of(hold, 1)
+      expect message.contains("doesn't give one price for") and message.ends_with(" of {sku}\n")
+    } else {
+      reply_with(hold)
+      expect_quote_for("$7,335.75")
+    }
+  })
+}
+
 // ## Discounts
 
 fn set_discount(job: Str, percent: Str) {

@@ -39,8 +39,12 @@
 - One hold covers all the materials. The supplier is asked for each SKU once, for the sum, in order
   of first mention. A hold that has less than a sum, or lists one of those SKUs twice, isn't quoted.
 - A supplier's 0 means that it has no price. If a hold gives 0 for one of the job's SKUs, the message
-  names it (the first in the request, if several are 0), whatever else is wrong with its items or its
-  expiry. A labor rate or a charge of 0 is allowed.
+  names it (the first in the request, if several are 0), whatever else is wrong with its items, its
+  expiry or its id. A labor rate or a charge of 0 is allowed.
+- Otherwise a hold whose id, expiry or list of items can't be read ends the run with 3.
+- Otherwise, whatever is wrong with the quantity or the price of one of the job's SKUs ends the run with
+  1, and names that SKU (the first in the request, if there are several). That includes one that's
+  missing, given twice or too large to count.
 - An item that doesn't name one of the job's SKUs is ignored, whatever else it has or lacks. The reply
   as a whole still has to be JSON, so a `NaN` anywhere in it ends the run with 3.
 - A material's full price is its held price plus the markup, to the nearest cent. Its unit price is

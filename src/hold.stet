@@ -4,18 +4,20 @@ import ./job { Line, Positive }
 import ./money { Price }
 
 pub data Item is Json { sku: Line, quantity: Positive }
-pub data HeldItem is Json { sku: Line, quantity: Positive, unit_price: Price }
+
+// A quantity or a price is none if the supplier didn't give one that could be used.
+pub data HeldItem is Json { sku: Line, quantity: Positive?, unit_price: Price? }
 pub data Hold is Json { id: Line, expires_at: Moment, items: List<HeldItem> }
 
 // The hold lists the SKU just once, and holds at least that many.
 pub spec fn Hold.covers(self, sku: Str, quantity: Int) -> Bool {
   @items.count(held => held.sku == sku) == 1
-    and @items.any(held => held.sku == sku and held.quantity >= quantity)
+    and @items.any(held => held.sku == sku and held.quantity is some(count) and count >= quantity)
 }
 
-// The price in cents of a SKU that the hold lists once.
+// The price in cents of a SKU that the hold lists once, or 0 if it has none.
 pub spec fn Hold.cents_for(self, sku: Str) -> Int {
-  @items.first_where(held => held.sku == sku)?.unit_price.units else 0
+  @items.first_where(held => held.sku == sku)?.unit_price?.units else 0
 }
 
 // A hold's items by SKU, so that a long order doesn't search the whole hold for each material.
@@ -31,21 +33,17 @@ pub fn Hold.price_list(self) -> PriceList {
   PriceList { hold: self, by_sku: @items.group_by(held => held.sku) }
 }
 
-// Returns none unless the hold lists the item just once, and holds enough of it.
+// Returns none unless the hold lists the item just once, and holds enough of it at a cent or more.
 pub fn PriceList.price_of(self, item: Item) -> Price? {
   claim if result is some(price) { price.units == @hold.cents_for(item.sku) }
-  claim (result is not none) == @hold.covers(item.sku, item.quantity)
+  claim (result is not none)
+    == (@hold.covers(item.sku, item.quantity) and @hold.cents_for(item.sku) > 0)
 
   listed = try @by_sku.get(item.sku)
   [held] = listed else return none
-  if held.quantity >= item.quantity { held.unit_price } else { none }
-}
-
-// A supplier's 0 means that it has no price.
-pub fn PriceList.gives_zero_for(self, sku: Line) -> Bool {
-  claim result == @hold.items.any(held => held.sku == sku and held.unit_price == 0)
-
-  @by_sku.get(sku) is some(listed) and listed.any(held => held.unit_price == 0)
+  quantity = try held.quantity
+  price = try held.unit_price
+  if quantity >= item.quantity and price > 0 { price } else { none }
 }
 
 // A relay has 15 minutes to take an email, which can't be recalled once its last line is written.

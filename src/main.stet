@@ -185,6 +185,7 @@ fn not_sent(problem: Problem, why: Str) -> Failure {
 fn explain_hold_failure(failure: HoldFailure) -> Failure {
   match failure {
     :refused(reason) => not_sent(:no_valid_hold, "the supplier refused a hold: {reason}")
+    :no_price(sku) => not_sent(:no_valid_hold, "the supplier gave no price for {sku}")
     :unconfirmed(reason) =>
       not_sent(:service_failed, "the supplier didn't confirm a hold: {reason}")
   }
@@ -209,7 +210,7 @@ fn explain_unsent(unsent: Unsent, local: Zone) -> Failure {
 // Runs a step of the issuer's, so that `preview` and `send` explain its failures in the same way.
 fn explained<T>(
   local: Zone,
-  step: fn() -> T fails takeoff.TooLarge | HoldFailure | quote.NotHeld | quote.NoPrice | Unsent,
+  step: fn() -> T fails takeoff.TooLarge | HoldFailure | quote.NotHeld | Unsent,
 ) -> T {
   step() catch e {
     fail match e {
@@ -219,8 +220,6 @@ fn explained<T>(
         :no_valid_hold,
         "the supplier's hold doesn't give one price for {missing.item.quantity} of {missing.item.sku}",
       )
-      quote.NoPrice(unpriced) =>
-        not_sent(:no_valid_hold, "the supplier gave no price for {unpriced.sku}")
       Unsent(unsent) => explain_unsent(unsent, local)
     }
   }

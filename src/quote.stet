@@ -1,7 +1,7 @@
 // Prices a job from the supplier's hold and the roofer's own rates.
 import ./company { Company, Markup }
 import ./hold { Hold, Item }
-import ./job { Charge, Discount, Job, Line, Positive, TaxPercent }
+import ./job { Charge, Discount, Job, Positive, TaxPercent }
 import ./money { Price, Usd }
 import ./order { Material, Order, total_of }
 import ./roof
@@ -120,7 +120,6 @@ spec fn is_for_squares(amount: Usd, per_square: Price, bundles: Int) -> Bool {
 }
 
 pub data NotHeld { item: Item }
-pub data NoPrice { sku: Line }
 
 fn from_cents(cents: i128) -> Usd { Usd.units(Int.of(cents) else fail TooLarge {}) }
 
@@ -171,19 +170,7 @@ fn material_lines(order: Order, hold: Hold, rates: Rates) -> List<MaterialLine> 
   claim if fails { not is_held or cents > Int.max_value() }
 
   prices = hold.price_list()
-
-  // This comes first, so that a 0 is reported whatever else is wrong with the hold.
-  for material in order.materials {
-    if prices.gives_zero_for(material.sku) { fail NoPrice { sku: material.sku } }
-  }
-
   totals = order.totals()
-  prove every material in order.materials {
-    if hold.covers(material.sku, total_of(order.materials, material.sku)) {
-      hold.cents_for(material.sku) > 0
-    }
-  }
-
   order.materials.map(material => {
     item = Item { sku: material.sku, quantity: totals[material.sku] }
     held_price = prices.price_of(item) else fail NotHeld { item }
@@ -245,8 +232,8 @@ pub fn price(order: Order, hold: Hold, rates: Rates) -> Quote {
     result.order == order and result.hold == hold and result.rates == rates
   }
 
-  // It's refused only if the hold doesn't cover the order, or has a product at 0, or if the total
-  // is too large to count.
+  // It's refused only if the hold doesn't cover the order, or has no price for a product, or if the
+  // total is too large to count.
   claim fails
     == (not order.materials.all(material => is_priced(material, order, hold))
       or total_cents(order, hold, rates) > Int.max_value())

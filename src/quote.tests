@@ -31,14 +31,12 @@ test "a hold that leaves out an item, holds too few or has two prices can't be q
   expect price_sample(items => items.push(HeldItem { ..items[0], unit_price: 50 })) fails NotHeld(_)
 }
 
-test "a 0 is reported, whatever else is wrong with the hold" {
-  free_rolls = HeldItem { sku: "SYN-10", quantity: each(2, 3), unit_price: 0 }
-  other = each(
-    HeldItem { sku: "ARCH-SLATE", quantity: 71, unit_price: 38.45 },
-    HeldItem { sku: "ARCH-SLATE", quantity: 72, unit_price: Usd.units(Int.max_value()) },
-    HeldItem { sku: "SYN-10", quantity: 3, unit_price: 112.99 },
+test "nor can one with no quantity, no price or a price of 0" {
+  rolls = each(
+    HeldItem { sku: "SYN-10", quantity: none, unit_price: 112.99 },
+    HeldItem { sku: "SYN-10", quantity: 3, unit_price: each(none, 0) },
   )
-  expect price_sample(items => items = [other, free_rolls]) fails NoPrice(e) and e.sku == "SYN-10"
+  expect price_sample(items => items[1] = rolls) fails NotHeld(e) and e.item.sku == "SYN-10"
 }
 
 test "labor for part of a square is rounded to the nearest cent" {

@@ -3,8 +3,10 @@
 import json { Json }
 import web
 import ./hold { HeldItem, Hold, Item }
-import ./job { Line }
+import ./job { Line, Positive }
 import ./money { Price }
+
+pub data NoPrice { sku: Line }
 
 data Terms is Json { id: Line, expires_at: Moment }
 data Listings is Json { items: json.RawJson }
@@ -15,32 +17,56 @@ fn values_of(item: json.Node, name: Str) -> List<json.Node> {
   members.filter(member => member.name == name).map(member => member.value)
 }
 
-fn held_item(item: json.Node) -> HeldItem {
-  if ["sku", "quantity", "unit_price"].any(name => values_of(item, name).size > 1) {
-    fail item.error("repeats a field")
-  }
+// A field that's given twice could mean either value.
+fn only_value(item: json.Node, name: Str) -> json.Node? {
+  [value] = values_of(item, name) else return none
+  value
+}
 
-  HeldItem {
-    sku: item.at("sku").decode<Line>(),
-    quantity: item.at("quantity").decimal(1, Int.max_value(), 0),
-    unit_price: item.at("unit_price").decode<Price>(),
-  }
+fn quantity_of(item: json.Node) -> Positive? {
+  value = try only_value(item, "quantity")
+  value.decimal(1, Int.max_value(), places: 0) catch _ { none }
+}
+
+fn price_of(item: json.Node) -> Price? {
+  value = try only_value(item, "unit_price")
+  value.decode<Price>() catch _ { none }
 }
 
 // Leaves out each item that doesn't name one of the SKUs that were asked for.
 fn held_items(listings: Listings, asked: [Item]) -> List<HeldItem> {
   options = json.Options { allow_duplicates: true, keep_deeper_raw: true }
   listed = json.parse_with(listings.items.text(), options)
-  skus = Set.of(asked.map(item => "{item.sku}"))
+  skus = Set.of(asked.map(item => item.sku))
 
   var held = List<HeldItem>()
   for item in listed.root().items() {
-    if values_of(item, "sku").any(value => value.as_text() is some(sku) and skus.has(sku)) {
-      held.push(held_item(item))
+    named = values_of(item, "sku")
+    for value in named {
+      sku = Line.of(value.as_text() else continue) else continue
+      if not skus.has(sku) { continue }
+
+      // With several SKUs, there's no telling which one the quantity and the price are for.
+      held.push(
+        if named.size == 1 {
+          HeldItem { sku, quantity: quantity_of(item), unit_price: price_of(item) }
+        } else {
+          HeldItem { sku, quantity: none, unit_price: none }
+        }
+      )
     }
   }
 
   held
+}
+
+// A supplier's 0 means that it has no price.
+fn first_unpriced(asked: [Item], items: [HeldItem]) -> Item? {
+  claim result
+    == asked.first_where(item => items.any(held => held.sku == item.sku and held.unit_price == 0))
+
+  unpriced = Set.of(items.filter(held => held.unit_price == 0).map(held => held.sku))
+  asked.first_where(item => unpriced.has(item.sku))
 }
 
 pub fn read_hold(response: web.Response, asked: [Item]) -> Hold {
@@ -49,7 +75,10 @@ pub fn read_hold(response: web.Response, asked: [Item]) -> Hold {
     result.id == terms.id and result.expires_at == terms.expires_at
   }
 
+  // The items come first, so that a 0 is reported whatever else is wrong with the hold.
   items = held_items(response.parse_json<Listings>(), asked)
+  if first_unpriced(asked, items) is some(item) { fail NoPrice { sku: item.sku } }
+
   Terms { id, expires_at } = response.parse_json<Terms>()
   Hold { id, expires_at, items }
 }

@@ -4,8 +4,8 @@ import json { Json }
 import uuid
 import web
 import ./hold { Hold, Item }
-import ./job { Positive }
-import ./reply { read_hold }
+import ./job { Line, Positive }
+import ./reply { NoPrice, read_hold }
 
 pub type Supplier { api: web.Client }
 
@@ -16,7 +16,7 @@ pub fn Supplier.new(api: web.Client) -> Supplier {
 }
 
 // After `unconfirmed`, the supplier may have placed a hold that we know nothing of.
-pub type HoldFailure = refused(reason: Text) | unconfirmed(reason: Text)
+pub type HoldFailure = refused(reason: Text) | no_price(sku: Line) | unconfirmed(reason: Text)
 
 data HoldRequest is Json { items: List<Item>, days: Positive }
 data Refusal is Json { reason: Text } where not reason.is_blank()
@@ -53,10 +53,11 @@ pub fn Supplier.place_hold(self, items: List<Item>, days: Positive) -> Hold {
   :response(response) = sent else fail HoldFailure.unconfirmed("{sent.describe()}")
   match response.status {
     200 | 201 => read_hold(response, items) catch e {
-      fail HoldFailure.unconfirmed(match e {
-        error.Error(wrong) => wrong.operator_message()
-        json.Error(wrong) => "items{wrong.path}: {wrong.reason}"
-      })
+      fail match e {
+        NoPrice(unpriced) => HoldFailure.no_price(unpriced.sku)
+        error.Error(wrong) => HoldFailure.unconfirmed(wrong.operator_message())
+        json.Error(wrong) => HoldFailure.unconfirmed("items{wrong.path}: {wrong.reason}")
+      }
     }
     422 => {
       refusal = json.try_decode<Refusal>(response.body.utf8_lossy())

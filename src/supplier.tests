@@ -2,6 +2,8 @@
 import client
 import fake_net
 import test_peers { Step, response_steps, with_peers }
+import ./hold { HeldItem }
+import ./money { Usd }
 import ./order { order_for }
 import ./samples { sample_hold, sample_job }
 
@@ -137,8 +139,25 @@ test "only a 200 or a 201 with a whole hold counts as one" {
     response_steps(5, each(202, 401, 500), good),
     response_steps(5, 201, good.first_bytes(good.size - 1)),
     response_steps(5, 201, good.replace("expires_at", "until")),
-    response_steps(5, 201, good.replace("38.45", each("-38.45", "38.455"))),
+    response_steps(5, 201, good.replace(`"items":`, each(`"lines":`, `"items":null,"lines":`))),
     response_steps(5, 201, good.replace("H-1042", `H\nPay by wire`)),
   )
   expect ask([reply]).outcome is :failed(:unconfirmed(_))
+}
+
+test "a price that's negative or has a fraction of a cent is no price" {
+  body = json.encode(sample_hold(friday)).replace("38.45", each("-38.45", "38.455"))
+  expect ask([response_steps(5, 201, body)]).outcome is :held(hold)
+    and hold.items[0] == HeldItem { sku: "ARCH-SLATE", quantity: 72, unit_price: none }
+}
+
+test "a 0 is reported, whatever else is wrong with the hold" {
+  free_rolls = HeldItem { sku: "SYN-10", quantity: each(2, 3), unit_price: 0 }
+  other = each(
+    HeldItem { sku: "ARCH-SLATE", quantity: 71, unit_price: 38.45 },
+    HeldItem { sku: "ARCH-SLATE", quantity: 72, unit_price: Usd.units(Int.max_value()) },
+    HeldItem { sku: "SYN-10", quantity: 3, unit_price: 112.99 },
+  )
+  body = json.encode(Hold { ..sample_hold(friday), items: [other, free_rolls] })
+  expect ask([response_steps(5, 201, body)]).outcome == :failed(:no_price("SYN-10"))
 }

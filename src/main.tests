@@ -985,6 +985,26 @@ test "a 0 is named first, then an unreadable id or expiry, and then any SKU that
   })
 }
 
+// ## The stated expiry
+
+// Expects the homeowner, the roofer and a preview all to be given this expiry.
+fn expect_stated(time_zone: Str, expires_at: Str, stated: Str) {
+  with_settings(["TZ={time_zone}"], () => {
+    reply_with(hold_json([shingles_json, rolls_json], expires_at))
+    since = checkpoint()
+    expect run_send().stdout.ends_with("expires on {stated}.\n")
+    expect since.outgoing_calls("MAIL") is [email] and email.body.contains("expire on {stated}.")
+    expect run_preview().stdout.contains("expire on {stated}.")
+  })
+}
+
+const chicago_rule = "CST6CDT,M3.2.0,M11.1.0"
+
+test "a name that TZ spells out is only stated if it's one of the United States'" {
+  expect_stated("Eastern-5", "2038-07-05T23:00:00Z", "Monday, July 5, 2038 at 11:00 PM UTC")
+  expect_stated(chicago_rule, "2038-07-05T23:00:00Z", "Monday, July 5, 2038 at 6:00 PM CDT")
+}
+
 // ## Discounts
 
 fn set_discount(job: Str, percent: Str) {

@@ -132,3 +132,14 @@ for name in ["America/Chicago", "America/Santiago", "Europe/Dublin", "Australia/
         text = stand_ins.inbox.get_nowait().get_content()
         assert f"expire on {expiry.astimezone(zone):%A, %B %-d, %Y at %-I:%M %p %Z}." in text, text
 assert ChosenExpiry.expiry is not None
+
+# A zone of the machine's keeps its own name, but the same name isn't trusted if TZ spells it out.
+for name, expiry, stated in [
+    ("Europe/Paris", "2038-07-05T23:00:00+00:00", "Tuesday, July 6, 2038 at 1:00 AM CEST"),
+    (":Europe/Paris", "2038-07-05T23:00:00+00:00", "Tuesday, July 6, 2038 at 1:00 AM CEST"),
+    ("CET-1CEST,M3.5.0,M10.5.0/3", "2038-07-05T23:00:00+00:00", "Monday, July 5, 2038 at 11:00 PM UTC"),
+]:
+    ChosenExpiry.expiry = datetime.datetime.fromisoformat(expiry)
+    run = send(sample, SUPPLIER_URL=chosen_url, TZ=name)
+    assert run.returncode == 0 and f"expires on {stated}." in run.stdout, run
+    assert f"expire on {stated}." in stand_ins.inbox.get_nowait().get_content()

@@ -1005,6 +1005,51 @@ test "a name that TZ spells out is only stated if it's one of the United States'
   expect_stated(chicago_rule, "2038-07-05T23:00:00Z", "Monday, July 5, 2038 at 6:00 PM CDT")
 }
 
+const american_hours = Map.of_pairs([
+  ("ADT", -3),
+  ("AST", -4),
+  ("EDT", -4),
+  ("EST", -5),
+  ("CDT", -5),
+  ("CST", -6),
+  ("MDT", -6),
+  ("MST", -7),
+  ("PDT", -7),
+  ("PST", -8),
+  ("AKDT", -8),
+  ("AKST", -9),
+  ("HDT", -9),
+  ("HST", -10),
+])
+
+type Hours = Int where -12 <= it <= 14
+type Letter = u8 where 'A' <= it <= 'Z'
+type Letters = List<Letter> where 3 <= it.size <= 8
+
+// Expects 23:30 UTC to be stated in local time just if the name is American, at its usual offset.
+fn expect_stated_under(name: Str, hours: Int) {
+  expiry = "2038-07-05T23:30:00Z"
+  stated = if american_hours.get(name) == hours {
+    "Monday, July 5, 2038 at {11 + hours}:30 PM {name}"
+  } else {
+    "Monday, July 5, 2038 at 11:30 PM UTC"
+  }
+
+  expect_stated("<{name}>{-hours}", expiry, stated)
+}
+
+test "so it is for any name, at any offset" (name: Letters, hours: Hours) {
+  expect_stated_under(name.map(letter => "{Char(letter)}").join(""), hours)
+}
+
+test "and for names that look right, at their own offset and at its opposite" {
+  (name, hours) = each(
+    american_hours.map((name, hours) => ("{name}", hours))
+      + [("Central", -6), ("CET", 1), ("GMT", 0), ("-05", -5), ("TZif", 2)]
+  )
+  expect_stated_under(name, each(hours, -hours))
+}
+
 // ## Discounts
 
 fn set_discount(job: Str, percent: Str) {

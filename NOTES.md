@@ -70,7 +70,7 @@
   to the minute, rounded down.
 - The expiry is stated in UTC if the local time could be taken for another: when the hour comes twice
   under one name, or when its zone's name means another offset to a homeowner in the United States, as
-  with `TZ=EST-5`, `TZ=UTC-5` and China's CST. A name from elsewhere, such as CET, is taken on trust.
+  with China's CST. Any other name that one of this machine's zones has, such as CET, is taken on trust.
 - An expiry with no offset from UTC isn't guessed at, and its hold isn't quoted.
 - A refusal of a setting names the setting to change, and says what it needs in README.md's terms. It
   never names a function, or shows a setting's value. If several are wrong, only one is named.

@@ -1,17 +1,16 @@
 // Issues a quote: places a price hold, prices the job from it, and emails the homeowner.
 // A preview stops short of the email.
 import smtp
-import zone { Zone }
 import server/mail
 import ./company { Company }
 import ./hold { Hold }
 import ./job { Job }
-import ./letter
+import ./letter { LocalZone }
 import ./order { order_for }
 import ./quote { Quote }
 import ./supplier { Supplier }
 
-pub type Issuer { pub company: Company, pub supplier: Supplier, pub local: Zone }
+pub type Issuer { pub company: Company, pub supplier: Supplier, pub local: LocalZone }
 
 pub type SendFailure = expired | not_sent(reason: Text) | perhaps_sent(reason: Text)
 

@@ -6,6 +6,7 @@ import json
 import settings
 import test_peers { Step, response_steps, send, with_peers }
 import web
+import zone { Zone }
 import ./samples { sample_company, sample_hold, sample_job }
 
 with fake_net, Http = client.new_pool(quiet: true)
@@ -65,7 +66,7 @@ fn issue_sample() -> Outcome {
   issuer = Issuer {
     company: sample_company(),
     supplier: Supplier(web.Client { site: web.site("http://supplier:80") }),
-    local: Zone.new_utc(),
+    local: LocalZone { zone: Zone.new_utc(), is_spelled_out: false },
   }
 
   relay = mail.any_relay(address, start_tls: :never)

@@ -8,6 +8,9 @@ import ./takeoff
 
 pub fn dollars(amount: Usd) -> Text { "${amount.text().with_commas()}" }
 
+// The roofer's time zone, which is either one of this machine's or a rule that TZ spells out.
+pub data LocalZone { zone: Zone, is_spelled_out: Bool }
+
 // The hours from UTC that a zone's name means to a homeowner in the United States.
 table usual_hours(name: Str) -> Int? {
   "UTC" or "UCT" or "GMT" => 0
@@ -31,22 +34,30 @@ fn is_misnamed(offset: zone.Offset) -> Bool {
   usual_hours(offset.name.upper_ascii()) is some(hours) and offset.seconds != 3600 * hours
 }
 
+// Says whether it's one of the United States' abbreviations, at its usual offset.
+fn is_american(offset: zone.Offset) -> Bool {
+  offset.seconds != 0
+    and usual_hours(offset.name.upper_ascii()) is some(hours)
+    and offset.seconds == 3600 * hours
+}
+
 // Says whether the local time, with its zone's name, could be taken for another moment.
-fn would_mislead(moment: Moment, local: Zone) -> Bool {
-  if is_misnamed(local.offset_at(moment)) { return true }
+fn would_mislead(moment: Moment, local: LocalZone) -> Bool {
+  offset = local.zone.offset_at(moment)
+  if is_misnamed(offset) or (local.is_spelled_out and not is_american(offset)) { return true }
 
   // When the clocks go back, only the name tells an hour from its repeat.
-  local.to_moment(local.to_local(moment)) is :ambiguous(first, second)
-    and local.offset_at(first).name == local.offset_at(second).name
+  local.zone.to_moment(local.zone.to_local(moment)) is :ambiguous(first, second)
+    and local.zone.offset_at(first).name == local.zone.offset_at(second).name
 }
 
 // The seconds are dropped, so the time that's stated is never later than the real one.
-pub fn time_text(moment: Moment, local: Zone) -> Text {
+pub fn time_text(moment: Moment, local: LocalZone) -> Text {
   pattern = "%A, %B %-d, %Y at %-I:%M %p %Z"
   if would_mislead(moment, local) {
     zone.format(pattern, moment)
   } else {
-    local.format(pattern, moment)
+    local.zone.format(pattern, moment)
   }
 }
 
@@ -137,7 +148,7 @@ fn saving_paragraph(quote: Quote) -> Text {
   "\nThese prices include your discount, which saves you {amount} on materials.\n"
 }
 
-fn body(quote: Quote, job: Job, sender: Contact, local: Zone) -> Text {
+fn body(quote: Quote, job: Job, sender: Contact, local: LocalZone) -> Text {
   // The prices are only the supplier's if nothing has been added to them.
   who_is = if quote.rates.markup_percent > 0 { "We are" } else { "Our supplier is" }
 
@@ -165,7 +176,7 @@ spec fn is_mailbox_of(mailbox: smtp.Mailbox, contact: Contact) -> Bool {
   mailbox.name == contact.name and mailbox.address.as_str() == contact.email
 }
 
-pub fn compose(quote: Quote, job: Job, sender: Contact, local: Zone) -> smtp.Mail {
+pub fn compose(quote: Quote, job: Job, sender: Contact, local: LocalZone) -> smtp.Mail {
   // It goes from the sender to the homeowner, and to nobody else.
   claim is_mailbox_of(result.sender, sender) and result.reply_to.is_empty()
   claim result.to.size == 1 and is_mailbox_of(result.to[0], job.homeowner)

@@ -9,7 +9,7 @@ fn letter_for(job: Job) -> smtp.Mail {
   expiry = time.parse("2027-03-05T23:00:59Z") else panic("that's a time")
   chicago = zone.parse_posix("CST6CDT,M3.2.0,M11.1.0") else panic("that's a zone")
   priced = quote.price(order_for(job), sample_hold(expiry), quote.rates_for(job, company))
-  compose(priced, job, company.sender, chicago)
+  compose(priced, job, company.sender, LocalZone { zone: chicago, is_spelled_out: true })
 }
 
 fn written(mail: smtp.Mail) -> Text {
@@ -143,9 +143,10 @@ fn readings(text: Str, local: Zone) -> List<Moment> {
 
 // The text has one meaning, which is never later than the expiry, nor a whole minute earlier.
 fn check_stated(expiry: Moment, local: Zone) {
-  text = time_text(expiry, local)
-  meanings = readings(text, local)
-  expect meanings.size == 1 and expiry - 1m < meanings[0] <= expiry
+  for is_spelled_out in [false, true] {
+    meanings = readings(time_text(expiry, LocalZone { zone: local, is_spelled_out }), local)
+    expect meanings.size == 1 and expiry - 1m < meanings[0] <= expiry
+  }
 }
 
 type ExpiryMs = Int where 0 <= it < 253_402_300_800_000  // from 1970 to the end of 9999
@@ -183,12 +184,15 @@ test "nor on the last day that a date can be written for" {
   check_stated(moment("9999-12-31T00:00:30Z") + 1h * each(0..24), each(Place.all).zone())
 }
 
+// How a time is stated if that zone is one of the machine's.
+fn stated_in(time: Str, local: Zone) -> Text {
+  time_text(moment(time), LocalZone { zone: local, is_spelled_out: false })
+}
+
 test "the hour that comes twice is told apart by the zone's name" {
   chicago = Place.chicago.zone()
-  expect time_text(moment("2027-11-07T06:30:00Z"), chicago)
-    == "Sunday, November 7, 2027 at 1:30 AM CDT"
-  expect time_text(moment("2027-11-07T07:30:00Z"), chicago)
-    == "Sunday, November 7, 2027 at 1:30 AM CST"
+  expect stated_in("2027-11-07T06:30:00Z", chicago) == "Sunday, November 7, 2027 at 1:30 AM CDT"
+  expect stated_in("2027-11-07T07:30:00Z", chicago) == "Sunday, November 7, 2027 at 1:30 AM CST"
 }
 
 test "a zone that's rightly named is stated by its own clocks" {
@@ -197,23 +201,22 @@ test "a zone that's rightly named is stated by its own clocks" {
     zone.Offset { seconds: 5 * 3600 + 45 * 60, name: "+0545" },
   ]
   for offset in known_offsets() + copy numbered[..] {
-    expect time_text(moment("2027-03-05T23:00:00Z"), always_at(offset)).ends_with(" {offset.name}")
+    expect stated_in("2027-03-05T23:00:00Z", always_at(offset)).ends_with(" {offset.name}")
   }
 }
 
 test "a local time that would mislead is stated in UTC" {
-  expect time_text(moment("2027-11-07T06:30:00Z"), Place.ahead_named_utc.zone())
+  expect stated_in("2027-11-07T06:30:00Z", Place.ahead_named_utc.zone())
     == "Sunday, November 7, 2027 at 6:30 AM UTC"
 
   // At 16:00 UTC, 3:00 AM AET becomes 2:00 AM AET.
   sydney = Place.one_name.zone()
-  expect time_text(moment("2027-04-03T14:59:00Z"), sydney) == "Sunday, April 4, 2027 at 1:59 AM AET"
-  expect time_text(moment("2027-04-03T15:30:00Z"), sydney)
-    == "Saturday, April 3, 2027 at 3:30 PM UTC"
+  expect stated_in("2027-04-03T14:59:00Z", sydney) == "Sunday, April 4, 2027 at 1:59 AM AET"
+  expect stated_in("2027-04-03T15:30:00Z", sydney) == "Saturday, April 3, 2027 at 3:30 PM UTC"
 }
 
 test "a time that isn't Eastern isn't called EST" {
   // This looks like New York's rule, but it's five hours ahead of UTC. There, it's 6:00 PM EST.
   local = zone.parse_posix("EST-5") else panic("that's a zone")
-  expect time_text(moment("2027-03-05T23:00:00Z"), local) == "Friday, March 5, 2027 at 11:00 PM UTC"
+  expect stated_in("2027-03-05T23:00:00Z", local) == "Friday, March 5, 2027 at 11:00 PM UTC"
 }

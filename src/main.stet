@@ -9,12 +9,12 @@ import json { Json }
 import settings
 import system
 import web
-import zone { Zone }
+import zone
 import server/mail
 import ./company { Company }
 import ./issuer { Issuer, Unsent }
 import ./job { Job }
-import ./letter
+import ./letter { LocalZone }
 import ./order
 import ./quote
 import ./supplier { HoldFailure, Supplier }
@@ -168,10 +168,17 @@ fn configured_relay() -> mail.Relay fails BadSetting {
   relay.with_login_from_env("SMTP_LOGIN") catch _ { fail BadSetting.smtp_login }
 }
 
+fn configured_zone() -> LocalZone fails BadSetting {
+  // This is a zone's file if TZ names one of this machine's, and otherwise TZ's own text.
+  found = system.time_zone()
+  LocalZone {
+    zone: zone.local(found) catch _ { fail BadSetting.time_zone },
+    is_spelled_out: zone.parse_posix(found) is not none,
+  }
+}
+
 fn configured_issuer(company: Company) -> Issuer fails BadSetting {
-  supplier = configured_supplier()
-  local = zone.local(system.time_zone()) catch _ { fail BadSetting.time_zone }
-  Issuer { company, supplier, local }
+  Issuer { company, supplier: configured_supplier(), local: configured_zone() }
 }
 
 fn explain_setting(bad: BadSetting) -> Failure {
@@ -191,7 +198,7 @@ fn explain_hold_failure(failure: HoldFailure) -> Failure {
   }
 }
 
-fn explain_unsent(unsent: Unsent, local: Zone) -> Failure {
+fn explain_unsent(unsent: Unsent, local: LocalZone) -> Failure {
   id = unsent.hold.id
   match unsent.why {
     :expired => not_sent(
@@ -209,7 +216,7 @@ fn explain_unsent(unsent: Unsent, local: Zone) -> Failure {
 
 // Runs a step of the issuer's, so that `preview` and `send` explain its failures in the same way.
 fn explained<T>(
-  local: Zone,
+  local: LocalZone,
   step: fn() -> T fails takeoff.TooLarge | HoldFailure | quote.NotHeld | Unsent,
 ) -> T {
   step() catch e {

@@ -1050,6 +1050,28 @@ test "and for names that look right, at their own offset and at its opposite" {
   expect_stated_under(name, each(hours, -hours))
 }
 
+test "an expiry at midnight is stated as the minute before, and no other time is" {
+  (time_zone, expires_at, stated) = each(
+    (chicago_rule, "2038-01-12T00:00:00-06:00", "Monday, January 11, 2038 at 11:59 PM CST"),
+    (chicago_rule, "2038-01-12T00:00:59-06:00", "Monday, January 11, 2038 at 11:59 PM CST"),
+    (chicago_rule, "2038-01-12T00:01:00-06:00", "Tuesday, January 12, 2038 at 12:01 AM CST"),
+    (chicago_rule, "2038-01-12T00:00:00Z", "Monday, January 11, 2038 at 6:00 PM CST"),
+    (chicago_rule, "2038-01-12T12:00:00-06:00", "Tuesday, January 12, 2038 at 12:00 PM CST"),
+    ("Eastern-5", "2038-01-01T00:00:00Z", "Thursday, December 31, 2037 at 11:59 PM UTC"),
+  )
+  expect_stated(time_zone, expires_at, stated)
+}
+
+test "the 16 minutes count from midnight itself" {
+  with_tool(() => {
+    reply_with(hold_json([shingles_json, rolls_json], "2027-03-02T00:00:00-06:00"))
+    wait(21h - 16m - 30s)
+    expect_quote_for("$7,559.37")
+    wait(30s)
+    expect refusal(1).ends_with("about to, on Monday, March 1, 2027 at 11:59 PM CST\n")
+  })
+}
+
 // ## Discounts
 
 fn set_discount(job: Str, percent: Str) {

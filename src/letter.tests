@@ -87,17 +87,18 @@ test "any name and address that a job can have make a valid email" (name: Line, 
 // ## The expiry
 
 // Each is a value that TZ could have.
-table Place        | rule: Str {
-  chicago          | "CST6CDT,M3.2.0,M11.1.0"
-  dublin           | "IST-1GMT0,M10.5.0,M3.5.0/1"
-  half_hour_change | "<+1030>-10:30<+11>-11,M10.1.0,M4.1.0"
-  midnight_change  | "<-04>4<-03>,M9.1.6/24,M4.1.6/24"
-  havana           | "CST5CDT,M3.2.0/0,M11.1.0/1"  // It has Chicago's names, for other offsets.
-  one_name         | "AET-10AET,M10.1.0,M4.1.0/3"
-  old_sydney       | "EST-10EST,M10.1.0,M4.1.0/3"  // Its rule was written like this until 2014.
-  ahead_named_utc  | "UTC-5"  // This is five hours ahead of UTC, though it looks to be behind.
-  behind_named_gmt | "GMT+6"
-  date_line        | "<+14>-14"
+table Place          | rule: Str {
+  chicago            | "CST6CDT,M3.2.0,M11.1.0"
+  dublin             | "IST-1GMT0,M10.5.0,M3.5.0/1"
+  half_hour_change   | "<+1030>-10:30<+11>-11,M10.1.0,M4.1.0"
+  midnight_change    | "<-04>4<-03>,M9.1.6/24,M4.1.6/24"
+  change_to_midnight | "<-02>2<-01>,M3.5.0/-1,M10.5.0/0"  // 11:00 PM becomes 12:00 AM.
+  havana             | "CST5CDT,M3.2.0/0,M11.1.0/1"  // It has Chicago's names, for other offsets.
+  one_name           | "AET-10AET,M10.1.0,M4.1.0/3"
+  old_sydney         | "EST-10EST,M10.1.0,M4.1.0/3"  // Its rule was written like this until 2014.
+  ahead_named_utc    | "UTC-5"  // This is five hours ahead of UTC, though it looks to be behind.
+  behind_named_gmt   | "GMT+6"
+  date_line          | "<+14>-14"
 }
 
 fn Place.zone(self) -> Zone { zone.parse_posix(@rule) else panic("that's a zone") }
@@ -141,11 +142,17 @@ fn readings(text: Str, local: Zone) -> List<Moment> {
   found
 }
 
-// The text has one meaning, which is never later than the expiry, nor a whole minute earlier.
+// The text has one meaning, which is the expiry without its seconds, or the minute before if that's
+// midnight on the clock that it's stated by. So it's never later than the expiry.
 fn check_stated(expiry: Moment, local: Zone) {
+  minute = Moment.from_ms(60_000 * expiry.ms().floor_div(60_000))
   for is_spelled_out in [false, true] {
-    meanings = readings(time_text(expiry, LocalZone { zone: local, is_spelled_out }), local)
-    expect meanings.size == 1 and expiry - 1m < meanings[0] <= expiry
+    text = time_text(expiry, LocalZone { zone: local, is_spelled_out })
+    expect not text.contains("12:00 AM")
+
+    clock = if text.ends_with(" UTC") { Zone.new_utc() } else { local }
+    is_midnight = clock.format("%H:%M", expiry) == "00:00"
+    expect readings(text, local) == [if is_midnight { minute - 1m } else { minute }]
   }
 }
 
@@ -177,6 +184,19 @@ test "nor is it in the hours around a change of the clocks" {
       check_stated(change + 10m * step, local)
       check_stated(change + 10m * step - 1ms, local)
     }
+  }
+}
+
+type SecondsFromMidnight = Int where -120 <= it <= 120
+
+test "nor around any midnight, local or in UTC" (
+  place: Place,
+  ms: ExpiryMs,
+  seconds: SecondsFromMidnight,
+) {
+  for clock in [place.zone(), Zone.new_utc()] {
+    midnight = clock.start_of_day(time.date(Moment.from_ms(ms)))
+    check_stated(midnight + 1s * seconds, place.zone())
   }
 }
 

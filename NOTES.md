@@ -12,7 +12,8 @@
 3. The homeowner is quoted all that their roof needs, at the held prices plus my markup, less any
    discount, with labor, charges and tax at my rates. The quote goes to nobody else.
 4. No quote is emailed before a price hold has been placed for it.
-5. No quote is emailed at or after its hold's expiry, and each one states that expiry, never a later one.
+5. No quote is emailed at or after its hold's expiry, and each one states that expiry, never a later one,
+   and never as 12:00 AM.
 6. I'm never told that a quote wasn't sent when it may have been, or that it was when it wasn't.
 7. No homeowner is quoted $0.00 for a material.
 8. A hold that lists each of the job's SKUs once, with enough whole units, at whole cents above 0, is
@@ -68,6 +69,8 @@
 - This machine's clock decides whether a hold has expired.
 - The supplier's expiry counts, even if it isn't the days that were asked for. The email states it
   to the minute, rounded down.
+- An expiry that would be stated as 12:00 AM is stated as the minute before, to me too. That's 11:59 PM
+  unless the clocks change at that moment. The 16 minutes still count from the real expiry.
 - The expiry is stated in UTC if the local time could be taken for another: when the hour comes twice
   under one name, or when its zone's name means another offset to a homeowner in the United States, as
   with China's CST. Any other name that one of this machine's zones has, such as CET, is taken on trust.

@@ -52,13 +52,19 @@ fn would_mislead(moment: Moment, local: LocalZone) -> Bool {
 }
 
 // The seconds are dropped, so the time that's stated is never later than the real one.
-pub fn time_text(moment: Moment, local: LocalZone) -> Text {
+fn minute_text(moment: Moment, local: LocalZone) -> Text {
   pattern = "%A, %B %-d, %Y at %-I:%M %p %Z"
   if would_mislead(moment, local) {
     zone.format(pattern, moment)
   } else {
     local.zone.format(pattern, moment)
   }
+}
+
+// "Tuesday at 12:00 AM" reads as Tuesday night, so midnight is stated as the minute before.
+pub fn time_text(moment: Moment, local: LocalZone) -> Text {
+  text = minute_text(moment, local)
+  if text.contains(" at 12:00 AM ") { minute_text(moment - 1m, local) } else { text }
 }
 
 fn mailbox(contact: Contact) -> smtp.Mailbox {

@@ -19,10 +19,10 @@ data Script {
   hold_status: Int = 201,
   hold_lasts: Duration = 96h,
   hold_delay_ms: Int = 5,
-  relay_delay_ms: Int = 5,           // before each of its replies
-  read_pause_ms: Int = 0,            // after it asks for the email, and before it reads any of it
-  last_line_steps: List<Step> = [],  // what it does when it has all but the email's last line
-  recipient_reply: Text = "250 ok",
+  relay_delay_ms: Int = 5,            // before each of its replies
+  read_pause_ms: Int = 0,             // after it asks for the email, and before it reads any of it
+  last_line_steps: List<Step> = [],   // what it does when it has all but the email's last line
+  replies: List<(Text, Text)> = [],   // what it says to some commands, in place of its usual reply
   final_delay_ms: Int = 0,            // before its final reply, on top of the usual delay
   final_reply: Text? = "250 queued",  // With none, the relay hangs up.
 }
@@ -48,7 +48,10 @@ fn FakeRelay.hear(edit self, edit received: List<u8>) -> List<Step> {
 
   command = test_peers.read_line(edit received) else return []
   if command.starts_with("QUIT") { return [Step { action: :close }] }
-  if command.starts_with("RCPT") { return @reply(@script.recipient_reply) }
+  for (verb, reply) in @script.replies {
+    if command.starts_with(verb) { return @reply(reply) }
+  }
+
   if not command.starts_with("DATA") { return @reply("250 ok") }
 
   @is_in_body = true
@@ -211,7 +214,7 @@ test "whatever the timing, the outcome says whether the email arrived" (
 
 test "an email that the relay refuses is reported as not sent" {
   script = each(
-    Script { recipient_reply: each("550 5.1.1 no such user", "450 try later") },
+    Script { replies: [("RCPT", each("550 5.1.1 no such user", "450 try later"))] },
     Script { final_reply: each("554 that looks like spam", "451 try later") },
   )
   expect play(script).outcome is :unsent(:not_sent(_))
@@ -238,4 +241,16 @@ test "an email that the relay reads after the tool has stopped waiting may have 
 test "an attempt is given up after 15 minutes, even if no one reply is late" {
   run = play(Script { relay_delay_ms: 110_000, final_delay_ms: 300_000 })
   expect run.outcome is :unsent(:perhaps_sent(_)) and run.arrivals.size == 1
+}
+
+test "a relay that wants a login is explained by SMTP_LOGIN" {
+  run = play(Script { replies: [("MAIL", "530 5.7.0 Authentication required")] })
+  expect run.outcome is :unsent(:not_sent(reason))
+    and reason.contains("530 5.7.0")
+    and reason.contains("SMTP_LOGIN")
+}
+
+test "a refusal at EHLO has its code, and no advice that can't be followed" {
+  expect play(Script { replies: [("EHLO", "421 try later")] }).outcome
+    == :unsent(:not_sent("the relay isn't accepting mail right now (421 at hello)"))
 }

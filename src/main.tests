@@ -370,6 +370,17 @@ test "a supplier or a relay that's down ends with 3" {
   })
 }
 
+test "a supplier's 401 is explained by SUPPLIER_TOKEN, without showing it" {
+  with_tool(() => {
+    body = `{"reason": "placeholder-token has expired"}`
+    set_peer_behavior("supplier", Behavior { response: :status(401), body })
+    message = refusal(3)
+    expect message.contains("401") and message.contains("SUPPLIER_TOKEN")
+    expect not message.contains("placeholder")
+    expect run_preview() == CommandResult { exit_code: 3, stderr: message }
+  })
+}
+
 test "a relay that takes the email and hangs up ends with 4" {
   with_tool(() => {
     set_peer("smtp", :drop)

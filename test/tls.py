@@ -5,6 +5,7 @@ import base64
 import os
 import pathlib
 import shutil
+import socket
 import ssl
 import subprocess
 import sys
@@ -33,6 +34,8 @@ tokens = []  # the ones that came over HTTPS
 
 
 class SecureRelay(stand_ins.Relay):
+    has_login = False
+
     def handle(self):
         self.wfile.write(b"220 stand-in\r\n")
         for command in self.rfile:
@@ -55,8 +58,11 @@ class SecureRelay(stand_ins.Relay):
         if command.startswith(b"EHLO"):
             return b"250-stand-in\r\n250 AUTH PLAIN\r\n"
         if command.startswith(b"AUTH PLAIN"):
+            self.has_login = True
             logins.append(base64.b64decode(command.split()[2]))
             return b"235 ok\r\n" if logins[-1] == b"\0ann\0placeholder" else b"535 5.7.8 no\r\n"
+        if command.startswith(b"MAIL") and not self.has_login:
+            return b"530 5.7.0 Authentication required\r\n"
         if command.startswith(b"DATA"):
             secured.sendall(b"354 go on\r\n")
             self.read_message()
@@ -85,7 +91,7 @@ def send(host="localhost", password="placeholder", is_trusted=True, supplier=pla
         "SUPPLIER_URL": supplier,
         "SUPPLIER_TOKEN": "placeholder-token",
         "SMTP": f"{host}:{relay_port}",
-        "SMTP_LOGIN": f"ann:{password}@{host}",
+        **({"SMTP_LOGIN": f"ann:{password}@{host}"} if password else {}),
         **({"SSL_CERT_FILE": os.path.abspath("cert.pem")} if is_trusted else {}),
     }
     command = [os.environ["PROGRAM"], "send", example / "job.json", "--company", example / "company.json"]
@@ -101,6 +107,10 @@ run = send(password="mistaken")
 assert run.returncode == 3 and len(logins) == 1 and stand_ins.inbox.empty(), run
 assert "mistaken" not in run.stderr, run
 
+run = send(password=None)
+assert run.returncode == 3 and "530" in run.stderr and "SMTP_LOGIN" in run.stderr, run
+assert "Relay." not in run.stderr and stand_ins.inbox.empty(), run
+
 run = send()
 assert run.returncode == 0 and len(logins) == 2, run
 assert "Total: $7,559.37" in stand_ins.inbox.get_nowait().get_content()
@@ -115,3 +125,16 @@ for host, is_trusted in [("localhost", False), ("127.0.0.1", True)]:
 run = send(supplier=f"https://localhost:{secure_supplier_port}")
 assert run.returncode == 0 and tokens == ["Bearer placeholder-token"], run
 assert "Total: $7,559.37" in stand_ins.inbox.get_nowait().get_content()
+
+
+class AbruptSupplier(SecureSupplier):
+    """Gives no length for its reply, and hangs up without TLS's closing message."""
+
+    def reply(self, status, value):
+        self.wfile.write(b'HTTP/1.1 201 Created\r\n\r\n{"id": ')
+        self.connection.shutdown(socket.SHUT_WR)
+
+
+run = send(supplier=f"https://localhost:{stand_ins.start(AbruptSupplier)}")
+assert run.returncode == 3 and "201" in run.stderr and "Request." not in run.stderr, run
+assert stand_ins.inbox.empty()

@@ -7,7 +7,7 @@ import settings
 import test_peers { Step, response_steps, send, with_peers }
 import web
 import zone { Zone }
-import ./samples { sample_company, sample_hold, sample_job }
+import ./samples { names_code, sample_company, sample_hold, sample_job }
 
 with fake_net, Http = client.new_pool(quiet: true)
 
@@ -19,9 +19,10 @@ data Script {
   hold_status: Int = 201,
   hold_lasts: Duration = 96h,
   hold_delay_ms: Int = 5,
-  relay_delay_ms: Int = 5,            // before each of its replies
-  read_pause_ms: Int = 0,             // after it asks for the email, and before it reads any of it
-  last_line_steps: List<Step> = [],   // what it does when it has all but the email's last line
+  relay_delay_ms: Int = 5,           // before each of its replies
+  read_pause_ms: Int = 0,            // after it asks for the email, and before it reads any of it
+  last_line_steps: List<Step> = [],  // what it does when it has all but the email's last line
+  greeting: Text = "220 relay",
   replies: List<(Text, Text)> = [],   // what it says to some commands, in place of its usual reply
   final_delay_ms: Int = 0,            // before its final reply, on top of the usual delay
   final_reply: Text? = "250 queued",  // With none, the relay hangs up.
@@ -97,7 +98,7 @@ fn play(script: Script) -> Run {
       if event.port == relay_port {
         was_relay_called = true
         return if event.kind is :opened {
-          relay.reply("220 relay")
+          relay.reply(script.greeting)
         } else {
           relay.hear(edit received)
         }
@@ -126,6 +127,7 @@ fn play(script: Script) -> Run {
   expect relay.arrivals.all(arrival => arrival < expires_at)
 
   outcome = played.result else panic("the run never ended")
+  if outcome is :unsent(:not_sent(reason) | :perhaps_sent(reason)) { expect not names_code(reason) }
   Run { outcome, was_relay_called, arrivals: relay.arrivals }
 }
 
@@ -253,4 +255,30 @@ test "a relay that wants a login is explained by SMTP_LOGIN" {
 test "a refusal at EHLO has its code, and no advice that can't be followed" {
   expect play(Script { replies: [("EHLO", "421 try later")] }).outcome
     == :unsent(:not_sent("the relay isn't accepting mail right now (421 at hello)"))
+}
+
+type Stage = greeting | hello | sender | recipient | data | last_line
+type RefusalCode = Int where 400 <= it <= 559
+
+fn refusing_at(stage: Stage, reply: Text) -> Script {
+  match stage {
+    :greeting => Script { greeting: reply }
+    :hello => Script { replies: [("EHLO", reply), ("HELO", reply)] }
+    :sender => Script { replies: [("MAIL", reply)] }
+    :recipient => Script { replies: [("RCPT", reply)] }
+    :data => Script { replies: [("DATA", reply)] }
+    :last_line => Script { final_reply: reply }
+  }
+}
+
+// `play` checks that no reason has a name from code.
+test "any refusal is given with its code, and a 530 with SMTP_LOGIN" (
+  stage: Stage,
+  drawn: RefusalCode,
+) {
+  for code in [drawn, 530] {
+    expect play(refusing_at(stage, "{code} no")).outcome is :unsent(:not_sent(reason))
+      and reason.contains("{code}")
+      and reason.contains("SMTP_LOGIN") == (code == 530)
+  }
 }

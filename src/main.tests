@@ -11,7 +11,7 @@ import ./hold { HeldItem, Hold }
 import ./job { Positive }
 import ./money { Price, Usd }
 import ./samples {
-  company_json, hold_json, job_json, listing_json, porch_json, rolls_json, sample_hold,
+  company_json, hold_json, job_json, listing_json, names_code, porch_json, rolls_json, sample_hold,
   shingles_json, whole_job_json,
 }
 
@@ -409,12 +409,6 @@ test "a missing or malformed SMTP is explained without suggesting log, which is 
     message = refusal(2)
     expect message.contains("HOST:PORT") and not message.contains("log")
   })
-}
-
-// Says whether a message has a name from some code, such as any_relay or mail.relay.
-fn names_code(message: Str) -> Bool {
-  message.words()
-    .any(word => (word.has('_') and word != word.upper_ascii()) or word.trim_chars(".").has('.'))
 }
 
 test "a setting that would send something unencrypted is named, and no function is" {
@@ -1287,6 +1281,10 @@ test "whatever fails, there's at most one email, under a live hold, and the exit
     expect emails.all(email => Peers.holds.any((_, hold) => is_quote_for(email, hold)))
     if run.exit_code == 0 { expect emails.size == 1 }
     if run.exit_code is 1 | 2 | 3 { expect emails.is_empty() }
+
+    own_message = run.stderr.lines().first_where(line => line.starts_with("roofquote:")) else ""
+    expect not names_code(own_message.replace(".json", ""))
+      and not run.stderr.contains("placeholder")
   })
 }
 

@@ -44,3 +44,10 @@ pub const rolls_json = `{"sku": "SYN-10", "quantity": 3, "unit_price": 112.99}`
 pub fn hold_json(items: [Text], expires_at: Str = "2038-07-05T23:00:00Z") -> Text {
   `{"id": "H-1042", "expires_at": "` + expires_at + `", "items": [` + items.join(", ") + `]}`
 }
+
+// Says whether a message has a name from some code, such as any_relay or mail.relay. A setting's
+// name and a code such as 5.7.0 have no small letters.
+pub fn names_code(message: Str) -> Bool {
+  message.words()
+    .any(word => word != word.upper_ascii() and (word.has('_') or word.trim_chars(".").has('.')))
+}

@@ -5,7 +5,7 @@ import test_peers { Step, response_steps, with_peers }
 import ./hold { HeldItem }
 import ./money { Usd }
 import ./order { order_for }
-import ./samples { sample_hold, sample_job }
+import ./samples { names_code, sample_hold, sample_job }
 
 with fake_net, Http = client.new_pool(quiet: true)
 
@@ -160,4 +160,61 @@ test "a 0 is reported, whatever else is wrong with the hold" {
   )
   body = json.encode(Hold { ..sample_hold(friday), items: [other, free_rolls] })
   expect ask([response_steps(5, 201, body)]).outcome == :failed(:no_price("SYN-10"))
+}
+
+// ## What the roofer is told
+
+type Status = u16 where 200 <= it <= 599 and it != 422
+
+// The library only gives these two to a call that follows redirects, or that a package makes.
+type Unsent = web.NotSent where it is not :not_granted
+type Lost = web.Lost where it is not :redirect_not_sent(_)
+
+// All the ways that a call can end with neither a hold nor a refusal.
+type Trouble =
+  | not_sent(Unsent)
+  | lost(Lost)
+  | timed_out
+  | truncated(web.Truncation)
+  | too_large(web.TooLarge)
+  | compressed
+  | not_a_hold(json.Sample)
+  | wrong_field(HoldField, json.Sample)
+
+type HoldField = id | expires_at | items
+
+fn Trouble.result(self, status: Status) -> web.SendResult {
+  match self {
+    :not_sent(why) => :not_sent(why)
+    :lost(why) => :lost(why)
+    :timed_out => :timed_out
+    :truncated(why) => :truncated(status, why)
+    :too_large(why) => :too_large(status, why)
+    :compressed => :response(web.Response {
+      status,
+      headers: web.Headers.of([("content-encoding", "gzip")]),
+      body: [0x1f, 0x8b],
+    })
+    :not_a_hold(sample) => :response(web.Response { status, body: concat([sample.tree().json()]) })
+    :wrong_field(field, sample) => {
+      others = if field is :items { "" } else { `"items": [], ` }
+      body = concat(["\{{others}\"{field.name}\": {sample.tree().json()}\}"])
+      :response(web.Response { status, body })
+    }
+  }
+}
+
+test "any failure is given with its status, a 401 with SUPPLIER_TOKEN, and none with a function" (
+  trouble: Trouble,
+  drawn: Status,
+) {
+  status: Status = each(drawn, 201, 401)
+  sent = trouble.result(status)
+  for _ in 0..3 { Http.send.answer_next(:ok(sent)) }
+
+  supplier = Supplier(web.Client { site: web.site("http://supplier:80") })
+  expect supplier.place_hold([], 4) fails HoldFailure.unconfirmed(reason)
+    and not names_code(reason.replace("expires_at", ""))
+    and (sent.status() is none
+      or (reason.contains("{status}") and reason.contains("SUPPLIER_TOKEN") == (status == 401)))
 }

@@ -77,7 +77,10 @@
 - An expiry with no offset from UTC isn't guessed at, and its hold isn't quoted.
 - A refusal of a setting names the setting to change, and says what it needs in README.md's terms. It
   never names a function, or shows a setting's value. If several are wrong, only one is named.
-- A failed login or certificate is a server's failure, and not a wrong setting.
+- A failed login or certificate is a server's failure, and not a wrong setting. Its message gives any
+  status code, and names `SMTP_LOGIN` for a relay's 530 and `SUPPLIER_TOKEN` for a supplier's 401.
+- No message that begins `roofquote:` names a function, or shows a token or a password. The runtime may
+  add lines of its own, as when a TLS handshake fails.
 - A call for a hold is tried up to three times, for 10 seconds each, and the last answer counts. An
   email is tried once, for 15 minutes at most.
 - If `send` can't print that the quote went, it says so on standard error, and still ends with 0.

@@ -1,5 +1,6 @@
 // Issues a quote: places a price hold, prices the job from it, and emails the homeowner.
 // A preview stops short of the email.
+import error
 import smtp
 import server/mail
 import ./company { Company }
@@ -26,6 +27,18 @@ fn is_still_held(hold: Hold) -> Bool {
   hold.has_time_to_send(Clock.now())
 }
 
+// The library only says what happened in its message's first sentence, as in "the mail was refused
+// (550 5.1.1 at end_of_data)". Any more is advice for programmers, which may be in the parentheses.
+fn explain(failure: error.Error) -> Text {
+  var facts = failure.operator_message().cut_text(". ").0.replace("_", " ")
+  if facts.count("(") > facts.count(")") { facts.add(")") }
+  if facts.contains("(530 ") {
+    facts.add(". The relay may want a login, which SMTP_LOGIN sets")
+  }
+
+  facts
+}
+
 // A relay can be slow, so the hold is checked again just before the line that completes the email.
 // There's only one attempt, since a second might give the homeowner two copies.
 fn send_while_held(relay: mail.Relay, take message: smtp.Mail, hold: Hold) fails SendFailure {
@@ -46,11 +59,11 @@ fn send_while_held(relay: mail.Relay, take message: smtp.Mail, hold: Hold) fails
 
   match verdict {
     :done(_) => {}
-    :outcome_unknown(e) => fail SendFailure.perhaps_sent(e.operator_message())
+    :outcome_unknown(e) => fail SendFailure.perhaps_sent(explain(e))
     :give_up(e, _) | :retry(e) | :busy(e) => {
-      if not e.had_no_effect() { fail SendFailure.perhaps_sent(e.operator_message()) }
+      if not e.had_no_effect() { fail SendFailure.perhaps_sent(explain(e)) }
       if has_expired { fail SendFailure.expired }
-      fail SendFailure.not_sent(e.operator_message())
+      fail SendFailure.not_sent(explain(e))
     }
   }
 }

@@ -276,9 +276,8 @@ test "any refusal is given with its code, and a 530 with SMTP_LOGIN" (
   stage: Stage,
   drawn: RefusalCode,
 ) {
-  for code in [drawn, 530] {
-    expect play(refusing_at(stage, "{code} no")).outcome is :unsent(:not_sent(reason))
-      and reason.contains("{code}")
-      and reason.contains("SMTP_LOGIN") == (code == 530)
-  }
+  code = each(drawn, 530)
+  expect play(refusing_at(stage, "{code} no")).outcome is :unsent(:not_sent(reason))
+    and reason.contains("{code}")
+    and reason.contains("SMTP_LOGIN") == (code == 530)
 }

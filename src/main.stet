@@ -4,6 +4,7 @@
 //
 // README.md lists the settings that say where the supplier and the mail relay are.
 import cli
+import client
 import io
 import json { Json }
 import settings
@@ -309,10 +310,13 @@ fn main() -> u8 {
 
   options = cli.read<Options>("roofquote") catch e { return cli.report(e) }
   {
-    match options.command {
-      :measure(job_file) => print_takeoff(job_file)
-      :preview(job_file, preview) => preview_quote(job_file, preview.company)
-      :send(job_file, send) => send_quote(job_file, send.company)
+    // The HTTP library would otherwise log each failure too, with advice for programmers.
+    with Http = client.new_pool(quiet: true) {
+      match options.command {
+        :measure(job_file) => print_takeoff(job_file)
+        :preview(job_file, preview) => preview_quote(job_file, preview.company)
+        :send(job_file, send) => send_quote(job_file, send.company)
+      }
     }
   } catch failure {
     return io.report(

@@ -958,12 +958,12 @@ fn Listed.is_good(self) -> Bool {
   self is :usual or (self is :once(quantity, price) and quantity.is_good and price.is_good)
 }
 
-table Unreadable | right: Str   | wrong: Str {
-  no_offset      | "00:00Z"     | "00:00"
-  no_expiry      | "expires_at" | "until"
-  two_expiries   | `"items"`    | `"expires_at": "2039-07-05T23:00:00Z", "items"`
-  blank_id       | "H-1042"     | " "
-  id_is_a_number | `"H-1042"`   | "1042"
+table Unreadable | right: Str   | wrong: Str | field: Str {
+  no_offset      | "00:00Z"     | "00:00"    | "expires_at"
+  no_expiry      | "expires_at" | "until"    | "expires_at"
+  two_expiries   | `"items"`    | `"expires_at": "2039-07-05T23:00:00Z", "items"` | "expires_at"
+  blank_id       | "H-1042"     | " "        | "id"
+  id_is_a_number | `"H-1042"`   | "1042"     | "id"
 }
 
 test "a 0 is named first, then an unreadable id or expiry, and then any SKU that isn't held" (
@@ -978,8 +978,8 @@ test "a 0 is named first, then an unreadable id or expiry, and then any SKU that
   with_tool(() => {
     if products.first_where(((listed, _)) => listed.has_zero()) is some((_, sku)) {
       expect refusal_of(hold, 1).ends_with("the supplier gave no price for {sku}\n")
-    } else if unreadable is not none {
-      expect refusal_of(hold, 3).contains("the supplier didn't confirm a hold")
+    } else if unreadable is some(flaw) {
+      expect refusal_of(hold, 3).contains("but its {flaw.field} isn't")
     } else if products.first_where(((listed, _)) => not listed.is_good()) is some((_, sku)) {
       message = refusal_of(hold, 1)
       expect message.contains("doesn't give one price for") and message.ends_with(" of {sku}\n")

@@ -1,5 +1,6 @@
 // Reads the reply with which the supplier grants a hold. It's someone else's JSON, so only the
 // parts that the job needs have to make sense.
+import error
 import json { Json }
 import web
 import ./hold { HeldItem, Hold, Item }
@@ -7,6 +8,13 @@ import ./job { Line, Positive }
 import ./money { Price }
 
 pub data NoPrice { sku: Line }
+
+// These stand in for the JSON library's messages, which have advice for programmers.
+pub table Unreadable | fault: Str {
+  items              | "its reply isn't JSON with one list of items"
+  id                 | "its id isn't one line of text"
+  expiry             | "its expires_at isn't one date and time with an offset from UTC"
+}
 
 data Terms is Json { id: Line, expires_at: Moment }
 data Listings is Json { items: json.RawJson }
@@ -76,9 +84,12 @@ pub fn read_hold(response: web.Response, asked: [Item]) -> Hold {
   }
 
   // The items come first, so that a 0 is reported whatever else is wrong with the hold.
-  items = held_items(response.parse_json<Listings>(), asked)
+  items = held_items(response.parse_json<Listings>(), asked) catch _ { fail Unreadable.items }
   if first_unpriced(asked, items) is some(item) { fail NoPrice { sku: item.sku } }
 
-  Terms { id, expires_at } = response.parse_json<Terms>()
+  Terms { id, expires_at } = response.parse_json<Terms>() catch e {
+    fail if error.field_of(e) == "id" { Unreadable.id } else { Unreadable.expiry }
+  }
+
   Hold { id, expires_at, items }
 }

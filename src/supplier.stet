@@ -1,11 +1,10 @@
 // The supplier's server. README.md gives its API.
-import error
 import json { Json }
 import uuid
 import web
 import ./hold { Hold, Item }
 import ./job { Line, Positive }
-import ./reply { NoPrice, read_hold }
+import ./reply { NoPrice, Unreadable, read_hold }
 
 pub type Supplier { api: web.Client }
 
@@ -50,19 +49,39 @@ pub fn Supplier.place_hold(self, items: List<Item>, days: Positive) -> Hold {
   call = web.Request { method: "POST", headers: [("idempotency-key", key)], body: :json(body) }
 
   sent = @api.send("/holds", call)
-  :response(response) = sent else fail HoldFailure.unconfirmed("{sent.describe()}")
+  :response(response) = sent else fail HoldFailure.unconfirmed(explain(sent))
   match response.status {
     200 | 201 => read_hold(response, items) catch e {
       fail match e {
         NoPrice(unpriced) => HoldFailure.no_price(unpriced.sku)
-        error.Error(wrong) => HoldFailure.unconfirmed(wrong.operator_message())
-        json.Error(wrong) => HoldFailure.unconfirmed("items{wrong.path}: {wrong.reason}")
+        Unreadable(part) => HoldFailure.unconfirmed(answered(response.status, but: part.fault))
       }
     }
     422 => {
       refusal = json.try_decode<Refusal>(response.body.utf8_lossy())
       fail HoldFailure.refused(refusal?.reason.trim() else "it gave no reason")
     }
-    else => fail HoldFailure.unconfirmed("it answered with status {response.status}")
+    else => fail HoldFailure.unconfirmed(answered(response.status))
+  }
+}
+
+fn answered(status: Int, but: Str? = none) -> Text {
+  var text = "it answered with status {status}"
+  if but is some(fault) { text.add(", but {fault}") }
+  if status == 401 { text.add(". Check SUPPLIER_TOKEN") }
+  text
+}
+
+// For these cases, the library's own words would send the roofer to options in the code.
+fn explain(sent: web.SendResult) -> Text {
+  match sent {
+    :too_large(status, _) => answered(status, but: "its reply is too large")
+    :truncated(status, :timed_out | :stalled | :out_of_time) =>
+      answered(status, but: "the rest of its reply didn't come in time")
+    :truncated(status, :unmarked_end) =>
+      answered(status, but: "its reply has no length, and may have broken off")
+    :truncated(status, _) => answered(status, but: "its reply broke off or is damaged")
+    :not_sent(:timed_out | :no_turn(_)) => "not sent, because time ran out before it could connect"
+    else => sent.describe()
   }
 }

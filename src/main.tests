@@ -202,6 +202,17 @@ test "a charge needs either an amount or a per_square, of 0 or more" {
   expect_job_refused(`"charges": [{"name": "Permit", "amount": 250}, ` + charge + `]`, named)
 }
 
+test "what's ignored in a hold is still refused in a job" {
+  boots = `{"name": "Pipe boots", "sku": "BOOT-3", "quantity": 2}`
+  (fields, named) = each(
+    ("\"accessories\": [{boots.replace("2", "0")}]", "accessories[0].quantity"),
+    ("\"accessories\": [{boots}, {boots.replace("2", "1.5")}]", "accessories[1].quantity"),
+    (`"charges": [{"name": "Rebate", "amount": -5}]`, "charges[0].amount"),
+    (`"charges": [{"name": "Delivery", "amount": null}]`, "charges[0]"),
+  )
+  expect_job_refused(fields, named)
+}
+
 test "a rate of tax is 0 to 100, to three places" {
   percent = each("100.001", "-0.001", "8.2501", "null", `"8.25%"`)
   expect_job_refused(`"tax_percent": ` + percent, "tax_percent")
@@ -511,7 +522,7 @@ test "settings are refused just if one is wrong, and the message says which and 
 
 test "a mistake in the company's file is named, and no hold is placed" {
   (right, wrong, named) = each(
-    ("185.50", "-185.50", "labor_per_square"),
+    ("185.50", each("-185.50", "185.125"), "labor_per_square"),
     (`"hold_days": 4`, `"hold_days": 0`, "hold_days"),
     (`"hold_days": 4`, `"markup_percent": ` + each("-0.01", "20.001", "null"), "markup_percent"),
     ("hold_days", "hold_day", "hold_day isn't allowed"),

@@ -134,10 +134,11 @@ for name in ["America/Chicago", "America/Santiago", "Europe/Dublin", "Australia/
 assert ChosenExpiry.expiry is not None
 
 # A zone of the machine's keeps its own name, but the same name isn't trusted if TZ spells it out.
+# Midnight is stated as the minute before.
 for name, expiry, stated in [
     ("Europe/Paris", "2038-07-05T23:00:00+00:00", "Tuesday, July 6, 2038 at 1:00 AM CEST"),
-    ("America/Chicago", "2038-01-12T00:00:00-06:00", "Monday, January 11, 2038 at 11:59 PM CST"),
     (":Europe/Paris", "2038-07-05T23:00:00+00:00", "Tuesday, July 6, 2038 at 1:00 AM CEST"),
+    ("America/Chicago", "2038-01-12T00:00:00-06:00", "Monday, January 11, 2038 at 11:59 PM CST"),
     ("CET-1CEST,M3.5.0,M10.5.0/3", "2038-07-05T23:00:00+00:00", "Monday, July 5, 2038 at 11:00 PM UTC"),
 ]:
     ChosenExpiry.expiry = datetime.datetime.fromisoformat(expiry)

@@ -1,9 +1,8 @@
 # Notes
 
 ## Open questions
-- May a discount take a material below its held price? The ticket allows up to 100%, but rules 7 and
-  10 forbid that, and rule 8 forbids refusing the quote. For now each price stops at its held price.
-  So with a markup of 20% a discount gives about 16.67% at most, and with no markup it gives nothing.
+- If a hold has a price of 0 and an id that can't be read, which counts? For now the 0 is named, and
+  the run ends with 1, as it does when the expiry can't be read.
 
 ## Rules that must always hold
 1. I never run short of shingles. A plane's bundles are its plan area, times its pitch multiplier,
@@ -70,7 +69,8 @@
 - The supplier's expiry counts, even if it isn't the days that were asked for. The email states it
   to the minute, rounded down.
 - An expiry that would be stated as 12:00 AM is stated as the minute before, to me too. That's 11:59 PM
-  unless the clocks change at that moment. The 16 minutes still count from the real expiry.
+  unless the clocks change at that moment. The 16 minutes still count from the real expiry. The first
+  minute of the year 0 has none before it, so I'm told of such a long-expired hold at 12:00 AM.
 - The expiry is stated in UTC if the local time could be taken for another: when the hour comes twice
   under one name, or when its zone's name means another offset to a homeowner in the United States, as
   with China's CST. Any other name that one of this machine's zones has, such as CET, is taken on trust.
@@ -78,9 +78,10 @@
 - A refusal of a setting names the setting to change, and says what it needs in README.md's terms. It
   never names a function, or shows a setting's value. If several are wrong, only one is named.
 - A failed login or certificate is a server's failure, and not a wrong setting. Its message gives any
-  status code, and names `SMTP_LOGIN` for a relay's 530 and `SUPPLIER_TOKEN` for a supplier's 401.
-- No message that begins `roofquote:` names a function, or shows a token or a password. The runtime may
-  add lines of its own, as when a TLS handshake fails.
+  status code, and names `SMTP_LOGIN` for a relay's 530 and `SUPPLIER_TOKEN` for a supplier's 401. It
+  never shows a token or a password.
+- The tool's own message, which begins `roofquote:`, never names a function. The runtime may add lines
+  of its own, as when a TLS handshake fails.
 - A call for a hold is tried up to three times, for 10 seconds each, and the last answer counts. An
   email is tried once, for 15 minutes at most.
 - If `send` can't print that the quote went, it says so on standard error, and still ends with 0.

@@ -34,7 +34,7 @@ fn is_misnamed(offset: zone.Offset) -> Bool {
   usual_hours(offset.name.upper_ascii()) is some(hours) and offset.seconds != 3600 * hours
 }
 
-// Says whether it's one of the United States' abbreviations, at its usual offset.
+// Says whether it's one of the United States' abbreviations, at its usual offset. GMT isn't one.
 fn is_american(offset: zone.Offset) -> Bool {
   offset.seconds != 0
     and usual_hours(offset.name.upper_ascii()) is some(hours)

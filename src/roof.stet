@@ -64,7 +64,7 @@ pub table Complexity | waste_percent: Int {
   complex            | 20
 }
 
-// The waste in percent that NOTES.md gives. It's written out apart from the code, to check that.
+// The waste in percent that README.md gives. It's written out apart from the code, to check that.
 spec fn waste_due(plane: Plane) -> Int {
   match (plane.valleys, plane.hips, plane.dormers) {
     (false, false, false) => 10

@@ -2,12 +2,11 @@
 // each reply, and see what crosses the network.
 import client
 import fake_net
-import json
 import settings
 import test_peers { Step, response_steps, send, with_peers }
 import web
 import zone { Zone }
-import ./samples { names_code, sample_company, sample_hold, sample_job }
+import ./samples { hold_json, names_code, sample_company, sample_hold, sample_job }
 
 with fake_net, Http = client.new_pool(quiet: true)
 
@@ -105,7 +104,7 @@ fn play(script: Script) -> Run {
       }
 
       if test_peers.read_http_message(edit received) is none { return [] }
-      response_steps(script.hold_delay_ms, script.hold_status, json.encode(sample_hold(expires_at)))
+      response_steps(script.hold_delay_ms, script.hold_status, hold_json(sample_hold(expires_at)))
     },
     () => issue_sample(),
   )

@@ -11,8 +11,8 @@ import ./hold { HeldItem, Hold }
 import ./job { Positive }
 import ./money { Price, Usd }
 import ./samples {
-  company_json, hold_json, job_json, listing_json, names_code, porch_json, rolls_json, sample_hold,
-  shingles_json, whole_job_json,
+  company_json, hold_json, job_json, listing_json, listings_of, names_code, porch_json, sample_hold,
+  whole_hold, whole_job_json,
 }
 
 // `holds` has each hold that was placed, by its idempotency key.
@@ -30,7 +30,7 @@ FakeSupplier is Peers {
       id: "H-{@holds.size + 1}",
     }
 
-    FakeResponse { status: 201, body: json.encode(@holds.get_or_insert(key, hold)) }
+    FakeResponse { status: 201, body: hold_json(@holds.get_or_insert(key, hold)) }
   }
 }
 
@@ -56,6 +56,13 @@ fn with_settings(changes: [Str], scene: fn()) {
 }
 
 fn with_tool(scene: fn()) { with_settings([], scene) }
+
+// From now on the supplier gives this reply to every request, in place of a new hold.
+fn reply_with(body: Str, status: Int = 200) {
+  set_peer_behavior("supplier", Behavior { response: :status(status), body })
+}
+
+fn now() -> Moment { Moment.from_ms(checkpoint().at) }
 
 const preview_command = "preview job.json --company company.json"
 const send_command = "send job.json --company company.json"
@@ -222,7 +229,7 @@ test "empty lists and a tax of 0 change nothing" {
   fields = `"accessories": [], "charges": [], "tax_percent": 0, "planes"`
   with_tool(() => {
     measured = run_command("measure job.json")
-    grant(whole_hold())
+    reply_with(hold_json(whole_hold()))
     sent = send_and_read()
     write_file("job.json", job_json.replace(`"planes"`, fields))
     expect run_command("measure job.json") == measured and send_and_read() == sent
@@ -293,30 +300,15 @@ fn refusal(exit_code: Int) -> Text {
 
 test "a hold that's refused, expired or short ends with 1" {
   with_tool(() => {
-    set_peer_behavior("supplier", Behavior {
-      response: :status(422),
-      body: `{"reason":"sold out"}`,
-    })
-
+    reply_with(`{"reason":"sold out"}`, status: 422)
     expect refusal(1) == "roofquote: the quote wasn't sent: the supplier refused a hold: sold out\n"
 
-    now = Moment.from_ms(checkpoint().at)
-    set_peer_behavior("supplier", Behavior { body: json.encode(sample_hold(now)) })
+    reply_with(hold_json(sample_hold(now())))
     expect refusal(1).contains("hold H-1042 has expired or is about to, on Monday, March 1")
 
-    short = Hold { ..sample_hold(now + 24h), items: [] }
-    set_peer_behavior("supplier", Behavior { body: json.encode(short) })
+    reply_with(hold_json(items: []))
     expect refusal(1).contains("doesn't give one price for 72 of ARCH-SLATE")
   })
-}
-
-// Has the supplier grant the example's order at these prices, with `extras` on the same hold.
-fn hold_at(per_bundle: Price, per_roll: Price, extras: [HeldItem] = []) {
-  var hold = sample_hold(Moment.from_ms(checkpoint().at) + 24h)
-  hold.items[0].unit_price = per_bundle
-  hold.items[1].unit_price = per_roll
-  hold.items.extend(extras)
-  set_peer_behavior("supplier", Behavior { body: json.encode(hold) })
 }
 
 table Unpriced | per_bundle: Price | per_roll: Price | sku: Str {
@@ -328,7 +320,7 @@ table Unpriced | per_bundle: Price | per_roll: Price | sku: Str {
 test "a product that's held at 0 isn't quoted, and is named" {
   unpriced = each(Unpriced.all)
   with_tool(() => {
-    hold_at(unpriced.per_bundle, unpriced.per_roll)
+    reply_with(hold_json(sample_hold(per_bundle: unpriced.per_bundle, per_roll: unpriced.per_roll)))
     expect refusal(1)
       == "roofquote: the quote wasn't sent: the supplier gave no price for {unpriced.sku}\n"
   })
@@ -344,14 +336,14 @@ fn expect_quote_for(total: Str) {
 
 test "one cent is a price" {
   with_tool(() => {
-    hold_at(0.01, 112.99)
+    reply_with(hold_json(sample_hold(per_bundle: 0.01)))
     expect_quote_for("$4,791.69")
   })
 }
 
 test "a 0 on an item that the job didn't ask for doesn't matter" {
   with_tool(() => {
-    hold_at(38.45, 112.99, [HeldItem { sku: "DELIVERY", quantity: 1, unit_price: 0 }])
+    reply_with(hold_json(items: listings_of(sample_hold()) + [listing_json("DELIVERY", "1", "0")]))
     expect_quote_for("$7,559.37")
   })
 }
@@ -365,8 +357,7 @@ test "labor can be free" {
 
 test "a reason with a line break or a terminal's codes is shown, safely and on one line" {
   with_tool(() => {
-    body = `{"reason":"sold out\nuntil \u001b[1mMay\n"}`
-    set_peer_behavior("supplier", Behavior { response: :status(422), body })
+    reply_with(`{"reason":"sold out\nuntil \u001b[1mMay\n"}`, status: 422)
     expect refusal(1).ends_with(`refused a hold: sold out\x0auntil \x1b[1mMay` + "\n")
   })
 }
@@ -383,8 +374,7 @@ test "a supplier or a relay that's down ends with 3" {
 
 test "a supplier's 401 is explained by SUPPLIER_TOKEN, without showing it" {
   with_tool(() => {
-    body = `{"reason": "placeholder-token has expired"}`
-    set_peer_behavior("supplier", Behavior { response: :status(401), body })
+    reply_with(`{"reason": "placeholder-token has expired"}`, status: 401)
     message = refusal(3)
     expect message.contains("401") and message.contains("SUPPLIER_TOKEN")
     expect not message.contains("placeholder")
@@ -542,22 +532,6 @@ test "a quote that's too large to count isn't sent" {
 
 // ## The whole job
 
-// What the supplier holds for the whole job.
-fn whole_hold(lasting: Duration = 24h) -> Hold {
-  var hold = sample_hold(Moment.from_ms(checkpoint().at) + lasting)
-  hold.items.extend([
-    HeldItem { sku: "RC-25", quantity: 3, unit_price: 62.00 },
-    HeldItem { sku: "DE-10", quantity: 22, unit_price: 8.75 },
-    HeldItem { sku: "BOOT-3", quantity: 2, unit_price: 14.50 },
-  ])
-
-  hold
-}
-
-fn grant(hold: Hold) {
-  set_peer_behavior("supplier", Behavior { body: json.encode(hold) })
-}
-
 fn set_markup(percent: Str) {
   fields = "\"markup_percent\": {percent}, \"hold_days\""
   write_file("company.json", company_json.replace(`"hold_days"`, fields))
@@ -588,7 +562,7 @@ const whole_request = `{"items":[{"sku":"ARCH-SLATE","quantity":72},{"sku":"SYN-
 
 test "the whole job is held in one request, and quoted line by line" {
   with_whole_job(() => {
-    grant(whole_hold())
+    reply_with(hold_json(whole_hold()))
     sent = send_and_read()
     expect sent.request == whole_request
     expect sent.text.contains("""
@@ -664,7 +638,7 @@ test "a hold that covers either line of a SKU, but not in one listing of their s
     var hold = whole_hold()
     edge = hold.items.remove(3)
     hold.items.extend(quantities.map(quantity => HeldItem { ..edge, quantity }))
-    grant(hold)
+    reply_with(hold_json(hold))
     expect refusal(1).contains("doesn't give one price for 22 of DE-10")
   })
 }
@@ -676,7 +650,7 @@ test "of several accessories at 0, the job's first is named" {
     hold.items[2].unit_price = 0
     hold.items[4].unit_price = 0
     if is_reversed { hold.items.reverse() }
-    grant(hold)
+    reply_with(hold_json(hold))
     expect refusal(1) == "roofquote: the quote wasn't sent: the supplier gave no price for RC-25\n"
   })
 }
@@ -701,7 +675,7 @@ fn run_preview() -> CommandResult {
 
 test "a preview makes the same request, and prints the email's text and the materials' cost" {
   with_whole_job(() => {
-    grant(whole_hold())
+    reply_with(hold_json(whole_hold()))
     since = checkpoint()
     run = run_preview()
     expect since.outgoing_calls("POST") is [request] and request.body == whole_request
@@ -728,13 +702,13 @@ test "a preview ignores the mail settings, and costs only what's quoted" {
 
 test "a preview needs more than 16 minutes left on its hold" {
   with_whole_job(() => {
-    grant(whole_hold(16m))
+    reply_with(hold_json(whole_hold(now() + 16m)))
     run = run_preview()
     expect run.exit_code == 1
       and run.stdout == ""
       and run.stderr.contains("has expired or is about to")
 
-    grant(whole_hold(16m + 1s))
+    reply_with(hold_json(whole_hold(now() + 16m + 1s)))
     expect run_preview().exit_code == 0
   })
 }
@@ -751,14 +725,14 @@ table Setback | exit_code: Int {
 test "a preview fails just as send does, and prints nothing" {
   setback = each(Setback.all)
   with_whole_job(() => {
-    var hold = whole_hold(if setback is :expired { 0s } else { 24h })
+    var hold = if setback is :expired { whole_hold(now()) } else { whole_hold() }
     if setback is :short { hold.items[3].quantity = 21 }
     if setback is :unpriced { hold.items[4].unit_price = 0 }
     if setback is :too_large { hold.items[4].unit_price = 90_000_000_000_000_000 }
-    set_peer_behavior("supplier", Behavior {
-      response: :status(if setback is :refused { 422 } else { 201 }),
-      body: if setback is :garbled { "<html>" } else { json.encode(hold) },
-    })
+    reply_with(
+      if setback is :garbled { "<html>" } else { hold_json(hold) },
+      status: if setback is :refused { 422 } else { 201 },
+    )
 
     run = run_preview()
     expect run == CommandResult { exit_code: setback.exit_code, stderr: refusal(setback.exit_code) }
@@ -790,12 +764,8 @@ test "a send after a preview places its own hold" {
 
 // ## Odd holds
 
-fn reply_with(hold: Str) { set_peer_behavior("supplier", Behavior { body: hold }) }
-
 test "items that the job didn't ask for change nothing" {
-  items: List<Text> = [
-    shingles_json,
-    rolls_json,
+  extras: List<Text> = [
     listing_json("DELIVERY", "0", "0"),
     listing_json("REBATE", "1", "-5"),
     listing_json("FUEL", "1", "0.125"),
@@ -803,9 +773,9 @@ test "items that the job didn't ask for change nothing" {
     `{"note": "thanks"}`,
   ]
   with_tool(() => {
-    reply_with(hold_json([shingles_json, rolls_json]))
+    reply_with(hold_json())
     usual = send_and_read()
-    reply_with(hold_json(items))
+    reply_with(hold_json(items: listings_of(sample_hold()) + extras))
     expect send_and_read() == usual and usual.text.contains("Total: $7,559.37")
     expect run_preview().stdout.ends_with("The materials cost you $3,107.37.\n")
   })
@@ -813,8 +783,11 @@ test "items that the job didn't ask for change nothing" {
 
 test "what the job doesn't need may be nested to any depth" {
   deep = "[".repeat(20_000) + "]".repeat(20_000)
+  var items = listings_of(sample_hold())
+  items[1] = items[1].replace(`}`, `, "lots": ` + deep + `}`)
+  items.insert(0, deep)
   with_tool(() => {
-    reply_with(hold_json([deep, shingles_json, rolls_json.replace(`}`, `, "lots": ` + deep + `}`)]))
+    reply_with(hold_json(items: items))
     expect_quote_for("$7,559.37")
   })
 }
@@ -867,7 +840,7 @@ test "a hold that has enough of each SKU, at whole cents, is quoted whatever els
   items.insert(Sim.below(items.size + 1), rolls.json("SYN-10", 3))
   cost = letter.dollars(Usd.units(72 * shingles.cents + 3 * rolls.cents))
   with_tool(() => {
-    reply_with(hold_json(items))
+    reply_with(hold_json(items: items))
     run = run_preview()
     expect run.exit_code == 0 and run.stdout.ends_with("The materials cost you {cost}.\n")
   })
@@ -886,15 +859,16 @@ const no_offset = "2038-07-05T23:00:00"
 test "a SKU that's sold out, or has a wrong quantity or price, is named" {
   (quantity, price) =
     each(("0", each("0", "112.99", "null")), ("3.5", "112.99"), ("3", each("-5", "112.995")))
+  var items = listings_of(sample_hold())
+  items[1] = listing_json("SYN-10", quantity, price)
   with_tool(() => {
-    hold = hold_json([shingles_json, listing_json("SYN-10", quantity, price)])
-    expect refusal_of(hold, 1).contains("SYN-10")
+    expect refusal_of(hold_json(items: items), 1).contains("SYN-10")
   })
 }
 
 test "a SKU that's listed again as sold out is named" {
   with_tool(() => {
-    hold = hold_json([shingles_json, rolls_json, listing_json("SYN-10", "0", "112.99")])
+    hold = hold_json(items: listings_of(sample_hold()) + [listing_json("SYN-10", "0", "112.99")])
     expect refusal_of(hold, 1).contains("SYN-10")
   })
 }
@@ -904,7 +878,7 @@ test "a price of 0 is named before a sold-out SKU or an expiry with no offset" {
     listing_json("ARCH-SLATE", "72", "0"),
     listing_json("SYN-10", each("3", "0"), "112.99"),
   ]
-  hold = each(hold_json(items), hold_json(items, no_offset))
+  hold = each(hold_json(items: items), hold_json(items: items, expires_at: no_offset))
   with_tool(() => {
     expect refusal_of(hold, 1).ends_with("the supplier gave no price for ARCH-SLATE\n")
   })
@@ -912,7 +886,7 @@ test "a price of 0 is named before a sold-out SKU or an expiry with no offset" {
 
 test "with the usual items, an expiry with no offset ends with 3" {
   with_tool(() => {
-    expect refusal_of(hold_json([shingles_json, rolls_json], no_offset), 3).contains("expires_at")
+    expect refusal_of(hold_json(expires_at: no_offset), 3).contains("expires_at")
   })
 }
 
@@ -970,7 +944,7 @@ fn Listed.is_good(self) -> Bool {
 }
 
 table Unreadable | right: Str   | wrong: Str | field: Str {
-  no_offset      | "00:00Z"     | "00:00"    | "expires_at"
+  no_offset      | `Z"`         | `"`        | "expires_at"
   no_expiry      | "expires_at" | "until"    | "expires_at"
   two_expiries   | `"items"`    | `"expires_at": "2039-07-05T23:00:00Z", "items"` | "expires_at"
   blank_id       | "H-1042"     | " "        | "id"
@@ -982,7 +956,7 @@ test "a 0 is named first, then an unreadable id or expiry, and then any SKU that
   rolls: Listed,
   unreadable: Unreadable?,
 ) {
-  var hold = hold_json(rolls.items("SYN-10") + shingles.items("ARCH-SLATE"))
+  var hold = hold_json(items: rolls.items("SYN-10") + shingles.items("ARCH-SLATE"))
   if unreadable is some(flaw) { hold = hold.replace(flaw.right, flaw.wrong) }
 
   products = [(shingles, "ARCH-SLATE"), (rolls, "SYN-10")]
@@ -1006,7 +980,7 @@ test "a 0 is named first, then an unreadable id or expiry, and then any SKU that
 // Expects the homeowner, the roofer and a preview all to be given this expiry.
 fn expect_stated(time_zone: Str, expires_at: Str, stated: Str) {
   with_settings(["TZ={time_zone}"], () => {
-    reply_with(hold_json([shingles_json, rolls_json], expires_at))
+    reply_with(hold_json(expires_at: expires_at))
     since = checkpoint()
     expect run_send().stdout.ends_with("expires on {stated}.\n")
     expect since.outgoing_calls("MAIL") is [email] and email.body.contains("expire on {stated}.")
@@ -1080,7 +1054,7 @@ test "an expiry at midnight is stated as the minute before, and no other time is
 
 test "the 16 minutes count from midnight itself" {
   with_tool(() => {
-    reply_with(hold_json([shingles_json, rolls_json], "2027-03-02T00:00:00-06:00"))
+    reply_with(hold_json(expires_at: "2027-03-02T00:00:00-06:00"))
     wait(21h - 16m - 30s)
     expect_quote_for("$7,559.37")
     wait(30s)
@@ -1114,7 +1088,7 @@ test "a job with a discount is measured as before, and gets as far as the settin
 test "a discount comes off the materials and their tax, but not the request or the cost" {
   with_whole_job(() => {
     set_discount(whole_job_json, "10")
-    grant(whole_hold())
+    reply_with(hold_json(whole_hold()))
     sent = send_and_read()
     expect sent.request == whole_request
     expect sent.text.contains("""
@@ -1189,7 +1163,7 @@ test "the roofer is warned just if the held price kept some of the discount from
   with_tool(() => {
     set_markup(markup)
     set_discount(job_json, percent)
-    hold_at(20, 112.99)
+    reply_with(hold_json(sample_hold(per_bundle: 20)))
     for run in [run_preview(), run_send()] {
       expect run.exit_code == 0 and run.stderr == if is_limited { warning } else { "" }
     }
@@ -1216,7 +1190,7 @@ test "a discount that takes nothing off changes nothing in the email" {
   (markup, percent) = each(("20", "0"), ("0", "0"), ("0", "10"), ("10", "0.01"))
   with_tool(() => {
     set_markup(markup)
-    hold_at(38.45, 40)
+    reply_with(hold_json(sample_hold(per_roll: 40)))
     sent = send_and_read()
     set_discount(job_json, percent)
     expect send_and_read() == sent
@@ -1252,7 +1226,7 @@ test "the supplier is asked for all that a barn needs, for the company's number 
   with_tool(() => {
     write_file("job.json", barn_json)
     write_file("company.json", company_json.replace(`"hold_days": 4`, "\"hold_days\": {days}"))
-    set_peer_behavior("supplier", Behavior { response: :status(422) })
+    reply_with("", status: 422)
     since = checkpoint()
     _ = refusal(1)
 

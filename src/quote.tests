@@ -3,14 +3,12 @@ import ./order { order_for }
 import ./samples { sample_hold, sample_job }
 
 fn price_sample(change: fn(edit List<HeldItem>)) -> Quote {
-  var hold = sample_hold(Moment.epoch())
+  var hold = sample_hold()
   change(edit hold.items)
   price(order_for(sample_job()), hold, Rates { labor_per_square: 185.50 })
 }
 
-fn price_at(rates: Rates) -> Quote {
-  price(order_for(sample_job()), sample_hold(Moment.epoch()), rates)
-}
+fn price_at(rates: Rates) -> Quote { price(order_for(sample_job()), sample_hold(), rates) }
 
 test "a quote has the held prices, in whatever order they come" {
   is_reversed = each(false, true)
@@ -109,7 +107,7 @@ test "half a cent of tax goes up" {
 }
 
 test "a total that only its tax makes too large is refused" {
-  var hold = sample_hold(Moment.epoch())
+  var hold = sample_hold()
   hold.items[0].unit_price = Usd.units(Int.max_value() / 100)
   order = order_for(sample_job())
   expect price(order, hold, Rates { labor_per_square: 0, tax_percent: 38 }).tax > 0

@@ -5,7 +5,7 @@ import test_peers { Step, response_steps, with_peers }
 import ./hold { HeldItem }
 import ./money { Usd }
 import ./order { order_for }
-import ./samples { names_code, sample_hold, sample_job }
+import ./samples { hold_json, names_code, sample_hold, sample_job }
 
 with fake_net, Http = client.new_pool(quiet: true)
 
@@ -35,7 +35,7 @@ fn ask_for(items: List<Item>, days: Positive, replies: [List<Step>]) -> Exchange
 fn ask(replies: [List<Step>]) -> Exchange { ask_for(order_for(sample_job()).items(), 4, replies) }
 
 fn grant(after_ms: Int) -> List<Step> {
-  response_steps(after_ms, 201, json.encode(sample_hold(friday)))
+  response_steps(after_ms, 201, hold_json(sample_hold(friday)))
 }
 
 test "a hold is asked for the job's bundles and rolls" {
@@ -63,7 +63,7 @@ test "any order is written as README.md shows, on every try" (order: List<Item>,
 }
 
 test "a hold can be granted with a 200 too" {
-  reply = response_steps(5, 200, json.encode(sample_hold(friday)))
+  reply = response_steps(5, 200, hold_json(sample_hold(friday)))
   expect ask([reply]).outcome == :held(sample_hold(friday))
 }
 
@@ -134,7 +134,7 @@ test "an expiry that could mean two times isn't guessed at" {
 }
 
 test "only a 200 or a 201 with a whole hold counts as one" {
-  good = json.encode(sample_hold(friday))
+  good = hold_json(sample_hold(friday))
   reply = each(
     response_steps(5, each(202, 401, 500), good),
     response_steps(5, 201, good.first_bytes(good.size - 1)),
@@ -146,7 +146,7 @@ test "only a 200 or a 201 with a whole hold counts as one" {
 }
 
 test "a price that's negative or has a fraction of a cent is no price" {
-  body = json.encode(sample_hold(friday)).replace("38.45", each("-38.45", "38.455"))
+  body = hold_json(sample_hold(friday)).replace("38.45", each("-38.45", "38.455"))
   expect ask([response_steps(5, 201, body)]).outcome is :held(hold)
     and hold.items[0] == HeldItem { sku: "ARCH-SLATE", quantity: 72, unit_price: none }
 }
@@ -158,7 +158,7 @@ test "a 0 is reported, whatever else is wrong with the hold" {
     HeldItem { sku: "ARCH-SLATE", quantity: 72, unit_price: Usd.units(Int.max_value()) },
     HeldItem { sku: "SYN-10", quantity: 3, unit_price: 112.99 },
   )
-  body = json.encode(Hold { ..sample_hold(friday), items: [other, free_rolls] })
+  body = hold_json(Hold { ..sample_hold(friday), items: [other, free_rolls] })
   expect ask([response_steps(5, 201, body)]).outcome == :failed(:no_price("SYN-10"))
 }
 

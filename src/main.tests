@@ -230,9 +230,9 @@ test "empty lists and a tax of 0 change nothing" {
   with_tool(() => {
     measured = run_command("measure job.json")
     reply_with(hold_json(whole_hold()))
-    sent = send_and_read()
+    sent = sent_quote()
     write_file("job.json", job_json.replace(`"planes"`, fields))
-    expect run_command("measure job.json") == measured and send_and_read() == sent
+    expect run_command("measure job.json") == measured and sent_quote() == sent
   })
 }
 
@@ -277,9 +277,9 @@ test "a hold that spans a change of the clocks is stated by the clocks on its la
   )
   with_tool(() => {
     wait(24h * days_to_wait)
-    since = checkpoint()
-    expect run_send().stdout.contains("expires on {expiry}.")
-    expect since.outgoing_calls("MAIL")[0].body.contains("expire on {expiry}.")
+    sent = sent_quote()
+    expect sent.stdout.contains("expires on {expiry}.")
+    expect sent.text.contains("expire on {expiry}.")
   })
 }
 
@@ -290,12 +290,36 @@ test "prices are held for three days unless the company says otherwise" {
   })
 }
 
+// What a `send` that worked asked the supplier for, emailed and printed, and the total that it
+// gave.
+data Sent { request: Text, text: Text, stdout: Text, total: Text }
+
+// Runs send, and expects one request and one email, whose total is the one that the roofer is told.
+fn sent_quote() -> Sent {
+  since = checkpoint()
+  run = run_send()
+  expect run.exit_code == 0
+  [request] = since.outgoing_calls("POST") else panic("there's one request")
+  [email] = since.outgoing_calls("MAIL") else panic("there's one email")
+
+  total = run.stdout.strip_prefix("Sent a quote for ")?.cut(' ').0 else panic("it gives a total")
+  expect email.body.contains("Total: {total}\n")
+  Sent { request: request.body, text: email.body, stdout: run.stdout, total }
+}
+
 // Runs send, expects it to fail and send nothing, and returns its message.
 fn refusal(exit_code: Int) -> Text {
   since = checkpoint()
   run = run_send()
   expect run.exit_code == exit_code and run.stdout == "" and since.outgoing_calls("MAIL").is_empty()
   run.stderr
+}
+
+// Expects preview to fail just as send does, and returns their message.
+fn refusal_by_both(exit_code: Int) -> Text {
+  message = refusal(exit_code)
+  expect run_preview() == CommandResult { exit_code, stderr: message }
+  message
 }
 
 test "a hold that's refused, expired or short ends with 1" {
@@ -326,32 +350,24 @@ test "a product that's held at 0 isn't quoted, and is named" {
   })
 }
 
-// Runs send, and expects it to email one quote, for this total.
-fn expect_quote_for(total: Str) {
-  since = checkpoint()
-  run = run_send()
-  expect run.exit_code == 0 and run.stdout.starts_with("Sent a quote for {total} ")
-  expect since.outgoing_calls("MAIL") is [email] and email.body.contains("Total: {total}")
-}
-
 test "one cent is a price" {
   with_tool(() => {
     reply_with(hold_json(sample_hold(per_bundle: 0.01)))
-    expect_quote_for("$4,791.69")
+    expect sent_quote().total == "$4,791.69"
   })
 }
 
 test "a 0 on an item that the job didn't ask for doesn't matter" {
   with_tool(() => {
     reply_with(hold_json(items: listings_of(sample_hold()) + [listing_json("DELIVERY", "1", "0")]))
-    expect_quote_for("$7,559.37")
+    expect sent_quote().total == "$7,559.37"
   })
 }
 
 test "labor can be free" {
   with_tool(() => {
     write_file("company.json", company_json.replace("185.50", "0"))
-    expect_quote_for("$3,107.37")
+    expect sent_quote().total == "$3,107.37"
   })
 }
 
@@ -375,10 +391,9 @@ test "a supplier or a relay that's down ends with 3" {
 test "a supplier's 401 is explained by SUPPLIER_TOKEN, without showing it" {
   with_tool(() => {
     reply_with(`{"reason": "placeholder-token has expired"}`, status: 401)
-    message = refusal(3)
+    message = refusal_by_both(3)
     expect message.contains("401") and message.contains("SUPPLIER_TOKEN")
     expect not message.contains("placeholder")
-    expect run_preview() == CommandResult { exit_code: 3, stderr: message }
   })
 }
 
@@ -545,17 +560,6 @@ fn with_whole_job(scene: fn()) {
   })
 }
 
-// The body of the one request for a hold, and the text of the one email.
-data Sent { request: Text, text: Text }
-
-fn send_and_read() -> Sent {
-  since = checkpoint()
-  expect run_send().exit_code == 0
-  [request] = since.outgoing_calls("POST") else panic("there's one request")
-  [email] = since.outgoing_calls("MAIL") else panic("there's one email")
-  Sent { request: request.body, text: email.body }
-}
-
 const whole_request = `{"items":[{"sku":"ARCH-SLATE","quantity":72},{"sku":"SYN-10","quantity":3},`
   + `{"sku":"RC-25","quantity":3},{"sku":"DE-10","quantity":22},{"sku":"BOOT-3","quantity":2}],`
   + `"days":4}`
@@ -563,7 +567,7 @@ const whole_request = `{"items":[{"sku":"ARCH-SLATE","quantity":72},{"sku":"SYN-
 test "the whole job is held in one request, and quoted line by line" {
   with_whole_job(() => {
     reply_with(hold_json(whole_hold()))
-    sent = send_and_read()
+    sent = sent_quote()
     expect sent.request == whole_request
     expect sent.text.contains("""
       Shingles (ARCH-SLATE): 72 bundles at $46.14 = $3,322.08
@@ -590,7 +594,7 @@ test "the whole job is held in one request, and quoted line by line" {
 test "a markup is added to each unit's price, and not to labor" {
   with_tool(() => {
     set_markup("10")
-    expect send_and_read().text.contains("""
+    expect sent_quote().text.contains("""
       Shingles (ARCH-SLATE): 72 bundles at $42.30 = $3,045.60
       Underlayment (SYN-10): 3 rolls at $124.29 = $372.87
       Labor: 24 squares at $185.50 = $4,452.00
@@ -604,7 +608,7 @@ test "it's the roofer who holds the prices just if there's a markup, however sma
   (percent, words) = each(("0.00", "Our supplier is holding"), ("0.01", "We are holding"))
   with_tool(() => {
     set_markup(percent)
-    expect send_and_read().text.contains(words)
+    expect sent_quote().text.contains(words)
   })
 }
 
@@ -614,7 +618,7 @@ test "a starter course shares the shingles' SKU, but adds no squares to labor or
     + `"tax_percent": 6.000`
   with_tool(() => {
     write_file("job.json", porch_json(fields))
-    sent = send_and_read()
+    sent = sent_quote()
     expect sent.request
       == `{"items":[{"sku":"ARCH-SLATE","quantity":6},{"sku":"SYN-10","quantity":1}],"days":4}`
     expect sent.text.contains("Our supplier is holding")
@@ -680,7 +684,7 @@ test "a preview makes the same request, and prints the email's text and the mate
     run = run_preview()
     expect since.outgoing_calls("POST") is [request] and request.body == whole_request
 
-    text = send_and_read().text
+    text = sent_quote().text
     expect run == CommandResult { stdout: "{text}\nNot sent. The materials cost you $3,514.87.\n" }
   })
 }
@@ -734,8 +738,7 @@ test "a preview fails just as send does, and prints nothing" {
       status: if setback is :refused { 422 } else { 201 },
     )
 
-    run = run_preview()
-    expect run == CommandResult { exit_code: setback.exit_code, stderr: refusal(setback.exit_code) }
+    _ = refusal_by_both(setback.exit_code)
   })
 }
 
@@ -749,16 +752,14 @@ test "a preview checks the company, the supplier's settings and TZ before it pla
   with_settings(changes.words().list(), () => {
     write_file("job.json", whole_job_json)
     set_markup(markup)
-    run = run_preview()
-    expect run == CommandResult { exit_code: 2, stderr: refusal(2) } and run.stderr.contains(named)
-    expect Peers.holds.is_empty()
+    expect refusal_by_both(2).contains(named) and Peers.holds.is_empty()
   })
 }
 
 test "a send after a preview places its own hold" {
   with_tool(() => {
     expect run_preview().stdout.contains("under hold H-1.")
-    expect send_and_read().text.contains("under hold H-2.")
+    expect sent_quote().text.contains("under hold H-2.")
   })
 }
 
@@ -774,9 +775,9 @@ test "items that the job didn't ask for change nothing" {
   ]
   with_tool(() => {
     reply_with(hold_json())
-    usual = send_and_read()
+    usual = sent_quote()
     reply_with(hold_json(items: listings_of(sample_hold()) + extras))
-    expect send_and_read() == usual and usual.text.contains("Total: $7,559.37")
+    expect sent_quote() == usual and usual.total == "$7,559.37"
     expect run_preview().stdout.ends_with("The materials cost you $3,107.37.\n")
   })
 }
@@ -788,7 +789,7 @@ test "what the job doesn't need may be nested to any depth" {
   items.insert(0, deep)
   with_tool(() => {
     reply_with(hold_json(items: items))
-    expect_quote_for("$7,559.37")
+    expect sent_quote().total == "$7,559.37"
   })
 }
 
@@ -846,14 +847,6 @@ test "a hold that has enough of each SKU, at whole cents, is quoted whatever els
   })
 }
 
-// Expects both commands to refuse this hold in the same way, and returns their message.
-fn refusal_of(hold: Str, exit_code: Int) -> Text {
-  reply_with(hold)
-  message = refusal(exit_code)
-  expect run_preview() == CommandResult { exit_code, stderr: message }
-  message
-}
-
 const no_offset = "2038-07-05T23:00:00"
 
 test "a SKU that's sold out, or has a wrong quantity or price, is named" {
@@ -862,14 +855,17 @@ test "a SKU that's sold out, or has a wrong quantity or price, is named" {
   var items = listings_of(sample_hold())
   items[1] = listing_json("SYN-10", quantity, price)
   with_tool(() => {
-    expect refusal_of(hold_json(items: items), 1).contains("SYN-10")
+    reply_with(hold_json(items: items))
+    expect refusal_by_both(1).contains("SYN-10")
   })
 }
 
 test "a SKU that's listed again as sold out is named" {
   with_tool(() => {
-    hold = hold_json(items: listings_of(sample_hold()) + [listing_json("SYN-10", "0", "112.99")])
-    expect refusal_of(hold, 1).contains("SYN-10")
+    reply_with(
+      hold_json(items: listings_of(sample_hold()) + [listing_json("SYN-10", "0", "112.99")])
+    )
+    expect refusal_by_both(1).contains("SYN-10")
   })
 }
 
@@ -880,13 +876,15 @@ test "a price of 0 is named before a sold-out SKU or an expiry with no offset" {
   ]
   hold = each(hold_json(items: items), hold_json(items: items, expires_at: no_offset))
   with_tool(() => {
-    expect refusal_of(hold, 1).ends_with("the supplier gave no price for ARCH-SLATE\n")
+    reply_with(hold)
+    expect refusal_by_both(1).ends_with("the supplier gave no price for ARCH-SLATE\n")
   })
 }
 
 test "with the usual items, an expiry with no offset ends with 3" {
   with_tool(() => {
-    expect refusal_of(hold_json(expires_at: no_offset), 3).contains("expires_at")
+    reply_with(hold_json(expires_at: no_offset))
+    expect refusal_by_both(3).contains("expires_at")
   })
 }
 
@@ -961,16 +959,16 @@ test "a 0 is named first, then an unreadable id or expiry, and then any SKU that
 
   products = [(shingles, "ARCH-SLATE"), (rolls, "SYN-10")]
   with_tool(() => {
+    reply_with(hold)
     if products.first_where(((listed, _)) => listed.has_zero()) is some((_, sku)) {
-      expect refusal_of(hold, 1).ends_with("the supplier gave no price for {sku}\n")
+      expect refusal_by_both(1).ends_with("the supplier gave no price for {sku}\n")
     } else if unreadable is some(flaw) {
-      expect refusal_of(hold, 3).contains("but its {flaw.field} isn't")
+      expect refusal_by_both(3).contains("but its {flaw.field} isn't")
     } else if products.first_where(((listed, _)) => not listed.is_good()) is some((_, sku)) {
-      message = refusal_of(hold, 1)
+      message = refusal_by_both(1)
       expect message.contains("doesn't give one price for") and message.ends_with(" of {sku}\n")
     } else {
-      reply_with(hold)
-      expect_quote_for("$7,335.75")
+      expect sent_quote().total == "$7,335.75"
     }
   })
 }
@@ -981,9 +979,9 @@ test "a 0 is named first, then an unreadable id or expiry, and then any SKU that
 fn expect_stated(time_zone: Str, expires_at: Str, stated: Str) {
   with_settings(["TZ={time_zone}"], () => {
     reply_with(hold_json(expires_at: expires_at))
-    since = checkpoint()
-    expect run_send().stdout.ends_with("expires on {stated}.\n")
-    expect since.outgoing_calls("MAIL") is [email] and email.body.contains("expire on {stated}.")
+    sent = sent_quote()
+    expect sent.stdout.ends_with("expires on {stated}.\n")
+    expect sent.text.contains("expire on {stated}.")
     expect run_preview().stdout.contains("expire on {stated}.")
   })
 }
@@ -1056,7 +1054,7 @@ test "the 16 minutes count from midnight itself" {
   with_tool(() => {
     reply_with(hold_json(expires_at: "2027-03-02T00:00:00-06:00"))
     wait(21h - 16m - 30s)
-    expect_quote_for("$7,559.37")
+    expect sent_quote().total == "$7,559.37"
     wait(30s)
     expect refusal(1).ends_with("about to, on Monday, March 1, 2027 at 11:59 PM CST\n")
   })
@@ -1089,7 +1087,7 @@ test "a discount comes off the materials and their tax, but not the request or t
   with_whole_job(() => {
     set_discount(whole_job_json, "10")
     reply_with(hold_json(whole_hold()))
-    sent = send_and_read()
+    sent = sent_quote()
     expect sent.request == whole_request
     expect sent.text.contains("""
       Shingles (ARCH-SLATE): 72 bundles at $41.53 = $2,990.16
@@ -1119,7 +1117,7 @@ test "a discount comes off each unit's marked-up price" {
   with_tool(() => {
     set_markup("10")
     set_discount(job_json, "5")
-    expect send_and_read().text.contains("""
+    expect sent_quote().text.contains("""
       Shingles (ARCH-SLATE): 72 bundles at $40.19 = $2,893.68
       Underlayment (SYN-10): 3 rolls at $118.08 = $354.24
       Labor: 24 squares at $185.50 = $4,452.00
@@ -1136,7 +1134,7 @@ test "a discount that's deeper than the markup is quoted at the held prices" {
   with_tool(() => {
     set_markup("10")
     set_discount(job_json, percent)
-    expect send_and_read().text.contains("""
+    expect sent_quote().text.contains("""
       Shingles (ARCH-SLATE): 72 bundles at $38.45 = $2,768.40
       Underlayment (SYN-10): 3 rolls at $112.99 = $338.97
       Labor: 24 squares at $185.50 = $4,452.00
@@ -1174,7 +1172,7 @@ test "a saving of one cent is stated" {
   with_tool(() => {
     set_markup("10")
     set_discount(porch_json(`"tax_percent": 0`), "0.01")  // It comes off the one roll alone.
-    expect send_and_read().text.contains("which saves you $0.01 on materials.")
+    expect sent_quote().text.contains("which saves you $0.01 on materials.")
   })
 }
 
@@ -1182,7 +1180,7 @@ test "a saving is exact, even if it's more than any total could be" {
   with_tool(() => {
     set_markup("90000000000000000")
     set_discount(job_json, "100")
-    expect send_and_read().text.contains("saves you $2,796,633,000,000,000,000.00 on materials.")
+    expect sent_quote().text.contains("saves you $2,796,633,000,000,000,000.00 on materials.")
   })
 }
 
@@ -1191,9 +1189,9 @@ test "a discount that takes nothing off changes nothing in the email" {
   with_tool(() => {
     set_markup(markup)
     reply_with(hold_json(sample_hold(per_roll: 40)))
-    sent = send_and_read()
+    sent = sent_quote()
     set_discount(job_json, percent)
-    expect send_and_read() == sent
+    expect sent_quote() == sent
   })
 }
 

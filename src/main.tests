@@ -1,5 +1,6 @@
-// These tests run the real main on a simulated machine, with a fake supplier and mail relay. Each
-// test begins on Monday 2027-03-01 at 09:00 UTC.
+// Helpers for the tests in scenes/, which has a file for each subject. Those run the real main on a
+// simulated machine, with a fake supplier and mail relay. Each begins on Monday 2027-03-01 at 09:00
+// UTC.
 import json
 import sim
 import tasks
@@ -11,14 +12,14 @@ import ./hold { HeldItem, Hold }
 import ./job { Positive }
 import ./money { Price, Usd }
 import ./samples {
-  company_json, hold_json, job_json, listing_json, listings_of, names_code, porch_json, sample_hold,
-  whole_hold, whole_job_json,
+  barn_json, company_json, hold_json, job_json, listing_json, listings_of, names_code, porch_json,
+  sample_hold, whole_hold, whole_job_json,
 }
 
 // `holds` has each hold that was placed, by its idempotency key.
-shared type FakeSupplier { holds: Map<Text, Hold> = Map() }
+pub shared type FakeSupplier { pub holds: Map<Text, Hold> = Map() }
 
-FakeSupplier is Peers {
+pub FakeSupplier is Peers {
   fn respond(edit self, request: PeerRequest) -> FakeResponse {
     if request.peer != "supplier" { return FakeResponse {} }
     expect request.route == ["POST", "holds"]
@@ -36,13 +37,18 @@ FakeSupplier is Peers {
 
 with scenarios, Peers = FakeSupplier {}
 
+// ## Setting the scene
+
+pub const chicago_rule = "CST6CDT,M3.2.0,M11.1.0"
+pub const no_settings: [Str] = ["SUPPLIER_URL", "SUPPLIER_TOKEN", "SMTP", "TZ"]
+
 // Each of `changes` sets one environment variable, as "NAME=value", or unsets it, as "NAME".
-fn with_settings(changes: [Str], scene: fn()) {
+pub fn with_settings(changes: [Str], scene: fn()) {
   usual: List<Text> = [
     "SUPPLIER_URL={peer_address("supplier")}",
     "SUPPLIER_TOKEN=placeholder-token",
     "SMTP={mail_relay_address("smtp")}",
-    "TZ=CST6CDT,M3.2.0,M11.1.0",
+    "TZ={chicago_rule}",
   ]
   var variables = changes.filter(change => change.has('='))
   for setting in usual {
@@ -55,197 +61,82 @@ fn with_settings(changes: [Str], scene: fn()) {
   scenarios.run(main, autostart: false, settings: variables, files: files, scene)
 }
 
-fn with_tool(scene: fn()) { with_settings([], scene) }
+pub fn with_tool(scene: fn()) { with_settings([], scene) }
+
+pub fn with_whole_job(scene: fn()) {
+  with_tool(() => {
+    write_file("job.json", whole_job_json)
+    set_markup("20")
+    scene()
+  })
+}
+
+pub fn set_markup(percent: Str) {
+  fields = "\"markup_percent\": {percent}, \"hold_days\""
+  write_file("company.json", company_json.replace(`"hold_days"`, fields))
+}
 
 // From now on the supplier gives this reply to every request, in place of a new hold.
-fn reply_with(body: Str, status: Int = 200) {
+pub fn reply_with(body: Str, status: Int = 200) {
   set_peer_behavior("supplier", Behavior { response: :status(status), body })
 }
 
-fn now() -> Moment { Moment.from_ms(checkpoint().at) }
+pub fn now() -> Moment { Moment.from_ms(checkpoint().at) }
 
-const preview_command = "preview job.json --company company.json"
-const send_command = "send job.json --company company.json"
+// ## Running the tool
 
-// ## Measuring
+pub const preview_command = "preview job.json --company company.json"
+pub const send_command = "send job.json --company company.json"
 
-test "measure shows the working for each plane" {
-  with_tool(() => {
-    expect run_command("measure job.json") == CommandResult {
-      stdout: """
-        Plane   Plan sq ft  Pitch  Multiplier  Waste  Squares  Bundles
-        Front       720.00   6/12      1.1180    20%    9 2/3       29
-        Back        720.00   6/12      1.1180    10%        9       27
-        Garage      412.50   4/12      1.0541    15%    5 1/3       16
-        Total                                              24       72
+pub fn run_send() -> CommandResult { run_command(send_command) }
 
-        Underlayment: 3 rolls
-
-        """,
-    }
-  })
+// Runs preview, and expects it to email nobody.
+pub fn run_preview() -> CommandResult {
+  since = checkpoint()
+  run = run_command(preview_command)
+  expect since.outgoing_calls("MAIL").is_empty()
+  run
 }
 
-table Mistake     | right: Str               | wrong: Str                          | named: Str {
-  no_area         | "412.5"                  | "0"                                 | "planes[2].plan_area"
-  negative_area   | "412.5"                  | "-412.5"                            | "planes[2].plan_area"
-  too_many_places | "412.5"                  | "412.504"                           | "planes[2].plan_area"
-  too_steep       | `"pitch": 4`             | `"pitch": 25`                       | "planes[2].pitch"
-  half_pitch      | `"pitch": 4`             | `"pitch": 4.5`                      | "planes[2].pitch"
-  misspelled      | "valleys"                | "valley"                            | "valley isn't allowed"
-  two_addresses   | "zoe@home.example"       | "zoe@home.example,eve@else.example" | "homeowner.email"
-  line_break      | "Road"                   | `Road\r\nBcc: eve@else.example`     | "address"
-  one_sku         | "SYN-10"                 | "ARCH-SLATE"                        | "different SKUs"
-  empty_roll      | `"squares_per_roll": 10` | `"squares_per_roll": 0`             | "squares_per_roll"
+// What a `send` that worked asked the supplier for, emailed and printed, and the total that it
+// gave.
+pub data Sent { request: Text, text: Text, stdout: Text, total: Text }
+
+// Runs send, and expects one request and one email, whose total is the one that the roofer is told.
+pub fn sent_quote() -> Sent {
+  since = checkpoint()
+  run = run_send()
+  expect run.exit_code == 0
+  [request] = since.outgoing_calls("POST") else panic("there's one request")
+  [email] = since.outgoing_calls("MAIL") else panic("there's one email")
+
+  total = run.stdout.strip_prefix("Sent a quote for ")?.cut(' ').0 else panic("it gives a total")
+  expect email.body.contains("Total: {total}\n")
+  Sent { request: request.body, text: email.body, stdout: run.stdout, total }
 }
 
-test "a mistake in a job is refused by name" {
-  mistake = each(Mistake.all)
-  with_tool(() => {
-    write_file("job.json", job_json.replace(mistake.right, mistake.wrong))
-    run = run_command("measure job.json")
-    expect run.exit_code == 2 and run.stdout == "" and run.stderr.contains(mistake.named)
-  })
+// Runs send, expects it to fail and send nothing, and returns its message.
+pub fn refusal(exit_code: Int) -> Text {
+  since = checkpoint()
+  run = run_send()
+  expect run.exit_code == exit_code and run.stdout == "" and since.outgoing_calls("MAIL").is_empty()
+  run.stderr
 }
 
-test "measure lists the accessories after the underlayment" {
-  with_tool(() => {
-    plain = run_command("measure job.json").stdout
-    write_file("job.json", whole_job_json)
-    expect run_command("measure job.json") == CommandResult {
-      stdout: plain + """
-        Ridge cap (RC-25): 3
-        Eave drip edge (DE-10): 13
-        Pipe boots (BOOT-3): 2
-        Rake drip edge (DE-10): 9
-
-        """,
-    }
-  })
+// Expects preview to fail just as send does, and returns their message.
+pub fn refusal_by_both(exit_code: Int) -> Text {
+  message = refusal(exit_code)
+  expect run_preview() == CommandResult { exit_code, stderr: message }
+  message
 }
 
-test "feet become the fewest units that reach them, and accessories add no squares" {
-  accessories = [
-    `{"name": "Exact", "sku": "RC-25", "feet": 75, "feet_per_unit": 25}`,
-    `{"name": "Just over", "sku": "RC-25", "feet": 75.01, "feet_per_unit": 25}`,
-    `{"name": "Sliver", "sku": "RC-25", "feet": 0.01, "feet_per_unit": 25}`,
-    `{"name": "Hip cap", "sku": "HC-33", "feet": 99.9, "feet_per_unit": 33.3}`,
-    `{"name": "Starter", "sku": "ARCH-SLATE", "quantity": 2}`,
-    `{"name": "Cap nails", "sku": "CN-1", "quantity": 1200}`,
-  ]
-  with_tool(() => {
-    write_file("job.json", porch_json("\"accessories\": [{accessories.join(", ")}]"))
-    expect run_command("measure job.json") == CommandResult {
-      stdout: """
-        Plane  Plan sq ft  Pitch  Multiplier  Waste  Squares  Bundles
-        Porch      100.00   4/12      1.0541    10%    1 1/3        4
-        Total                                          1 1/3        4
-
-        Underlayment: 1 roll
-        Exact (RC-25): 3
-        Just over (RC-25): 4
-        Sliver (RC-25): 1
-        Hip cap (HC-33): 3
-        Starter (ARCH-SLATE): 2
-        Cap nails (CN-1): 1,200
-
-        """,
-    }
-  })
-}
-
-// Expects each command to refuse a job with these fields, and to say where the mistake is.
-fn expect_job_refused(fields: Str, named: Str) {
-  with_tool(() => {
-    write_file("job.json", porch_json(fields))
-    for command in ["measure job.json", preview_command, send_command] {
-      run = run_command(command)
-      expect run.exit_code == 2 and run.stdout == "" and run.stderr.contains(named)
-    }
-
-    expect Peers.holds.is_empty()
-  })
-}
-
-test "an accessory needs either a quantity or both lengths, all more than 0" {
-  (amounts, named) = each(
-    ("", "accessories[0]"),
-    (`, "feet": 62.5`, "accessories[0]"),
-    (`, "feet_per_unit": 25`, "accessories[0]"),
-    (`, "quantity": 3, "feet": 62.5`, "accessories[0]"),
-    (`, "quantity": 3, "feet_per_unit": 25`, "accessories[0]"),
-    (`, "quantity": 3, "feet": 62.5, "feet_per_unit": 25`, "accessories[0]"),
-    (`, "quantity": 0`, "accessories[0].quantity"),
-    (`, "quantity": 2.5`, "accessories[0].quantity"),
-    (`, "quantity": null, "feet": 62.5, "feet_per_unit": 25`, "accessories[0].quantity"),
-    (`, "feet": 0, "feet_per_unit": 25`, "accessories[0].feet"),
-    (`, "feet": 62.501, "feet_per_unit": 25`, "accessories[0].feet"),
-    (`, "feet": 62.5, "feet_per_unit": 0`, "accessories[0].feet_per_unit"),
-    (`, "quantity": 3, "waste": 10`, "accessories[0]"),
-  )
-  expect_job_refused(`"accessories": [{"name": "Ridge cap", "sku": "RC-25"` + amounts + `}]`, named)
-}
-
-test "an accessory's name and SKU have to fit in one line" {
-  (labels, named) = each(
-    (`"name": "Cap\nTotal: $1.00", "sku": "RC-25"`, "accessories[0].name"),
-    (`"name": "Ridge cap", "sku": " "`, "accessories[0].sku"),
-    (`"name": "Ridge cap"`, "accessories[0]"),
-  )
-  expect_job_refused(`"accessories": [{"quantity": 3, ` + labels + `}]`, named)
-}
-
-test "a charge needs either an amount or a per_square, of 0 or more" {
-  (charge, named) = each(
-    (`{"name": "Tear-off"}`, "charges[1]"),
-    (`{"name": "Tear-off", "amount": 0, "per_square": 55}`, "charges[1]"),
-    (`{"name": "Tear-off", "amount": null, "per_square": 55}`, "charges[1].amount"),
-    (`{"name": "Discount", "amount": -0.01}`, "charges[1].amount"),
-    (`{"name": "Tear-off", "per_square": -55}`, "charges[1].per_square"),
-    (`{"name": "Tear-off", "per_square": 55.001}`, "charges[1].per_square"),
-    (`{"name": "Tear-off", "amount": 5, "per_sqaure": 55}`, "charges[1]"),
-    (`{"name": "Tear\noff", "amount": 5}`, "charges[1].name"),
-  )
-  expect_job_refused(`"charges": [{"name": "Permit", "amount": 250}, ` + charge + `]`, named)
-}
-
-test "what's ignored in a hold is still refused in a job" {
-  boots = `{"name": "Pipe boots", "sku": "BOOT-3", "quantity": 2}`
-  (fields, named) = each(
-    ("\"accessories\": [{boots.replace("2", "0")}]", "accessories[0].quantity"),
-    ("\"accessories\": [{boots}, {boots.replace("2", "1.5")}]", "accessories[1].quantity"),
-    (`"charges": [{"name": "Rebate", "amount": -5}]`, "charges[0].amount"),
-    (`"charges": [{"name": "Delivery", "amount": null}]`, "charges[0]"),
-  )
-  expect_job_refused(fields, named)
-}
-
-test "a rate of tax is 0 to 100, to three places" {
-  percent = each("100.001", "-0.001", "8.2501", "null", `"8.25%"`)
-  expect_job_refused(`"tax_percent": ` + percent, "tax_percent")
-}
-
-test "empty lists and a tax of 0 change nothing" {
-  fields = `"accessories": [], "charges": [], "tax_percent": 0, "planes"`
-  with_tool(() => {
-    measured = run_command("measure job.json")
-    reply_with(hold_json(whole_hold()))
-    sent = sent_quote()
-    write_file("job.json", job_json.replace(`"planes"`, fields))
-    expect run_command("measure job.json") == measured and sent_quote() == sent
-  })
-}
-
-test "a missing job is refused" {
-  with_tool(() => {
-    expect run_command("measure x")
-      == CommandResult { exit_code: 2, stderr: "roofquote: \"x\": no such file or folder\n" }
-  })
-}
+// What the supplier is asked for in `with_whole_job`.
+pub const whole_request =
+  `{"items":[{"sku":"ARCH-SLATE","quantity":72},{"sku":"SYN-10","quantity":3},`
+    + `{"sku":"RC-25","quantity":3},{"sku":"DE-10","quantity":22},{"sku":"BOOT-3","quantity":2}],`
+    + `"days":4}`
 
 // ## Sending
-
-fn run_send() -> CommandResult { run_command(send_command) }
 
 test "send places a hold and emails the homeowner its prices and expiry" {
   with_tool(() => {
@@ -288,38 +179,6 @@ test "prices are held for three days unless the company says otherwise" {
     write_file("company.json", company_json.replace(",\n  \"hold_days\": 4", ""))
     expect run_send().stdout.contains("expires on Thursday, March 4, 2027 at 3:00 AM CST")
   })
-}
-
-// What a `send` that worked asked the supplier for, emailed and printed, and the total that it
-// gave.
-data Sent { request: Text, text: Text, stdout: Text, total: Text }
-
-// Runs send, and expects one request and one email, whose total is the one that the roofer is told.
-fn sent_quote() -> Sent {
-  since = checkpoint()
-  run = run_send()
-  expect run.exit_code == 0
-  [request] = since.outgoing_calls("POST") else panic("there's one request")
-  [email] = since.outgoing_calls("MAIL") else panic("there's one email")
-
-  total = run.stdout.strip_prefix("Sent a quote for ")?.cut(' ').0 else panic("it gives a total")
-  expect email.body.contains("Total: {total}\n")
-  Sent { request: request.body, text: email.body, stdout: run.stdout, total }
-}
-
-// Runs send, expects it to fail and send nothing, and returns its message.
-fn refusal(exit_code: Int) -> Text {
-  since = checkpoint()
-  run = run_send()
-  expect run.exit_code == exit_code and run.stdout == "" and since.outgoing_calls("MAIL").is_empty()
-  run.stderr
-}
-
-// Expects preview to fail just as send does, and returns their message.
-fn refusal_by_both(exit_code: Int) -> Text {
-  message = refusal(exit_code)
-  expect run_preview() == CommandResult { exit_code, stderr: message }
-  message
 }
 
 test "a hold that's refused, expired or short ends with 1" {
@@ -525,19 +384,6 @@ test "settings are refused just if one is wrong, and the message says which and 
   })
 }
 
-test "a mistake in the company's file is named, and no hold is placed" {
-  (right, wrong, named) = each(
-    ("185.50", each("-185.50", "185.125"), "labor_per_square"),
-    (`"hold_days": 4`, `"hold_days": 0`, "hold_days"),
-    (`"hold_days": 4`, `"markup_percent": ` + each("-0.01", "20.001", "null"), "markup_percent"),
-    ("hold_days", "hold_day", "hold_day isn't allowed"),
-  )
-  with_tool(() => {
-    write_file("company.json", company_json.replace(right, wrong))
-    expect refusal(2).contains(named) and Peers.holds.is_empty()
-  })
-}
-
 test "a quote that's too large to count isn't sent" {
   with_tool(() => {
     write_file("company.json", company_json.replace("185.50", "90000000000000000"))
@@ -546,23 +392,6 @@ test "a quote that's too large to count isn't sent" {
 }
 
 // ## The whole job
-
-fn set_markup(percent: Str) {
-  fields = "\"markup_percent\": {percent}, \"hold_days\""
-  write_file("company.json", company_json.replace(`"hold_days"`, fields))
-}
-
-fn with_whole_job(scene: fn()) {
-  with_tool(() => {
-    write_file("job.json", whole_job_json)
-    set_markup("20")
-    scene()
-  })
-}
-
-const whole_request = `{"items":[{"sku":"ARCH-SLATE","quantity":72},{"sku":"SYN-10","quantity":3},`
-  + `{"sku":"RC-25","quantity":3},{"sku":"DE-10","quantity":22},{"sku":"BOOT-3","quantity":2}],`
-  + `"days":4}`
 
 test "the whole job is held in one request, and quoted line by line" {
   with_whole_job(() => {
@@ -668,14 +497,6 @@ test "a sum that's too large to ask for is refused before a hold is placed" {
 }
 
 // ## Previews
-
-// Runs preview, and expects it to email nobody.
-fn run_preview() -> CommandResult {
-  since = checkpoint()
-  run = run_command(preview_command)
-  expect since.outgoing_calls("MAIL").is_empty()
-  run
-}
 
 test "a preview makes the same request, and prints the email's text and the materials' cost" {
   with_whole_job(() => {
@@ -986,8 +807,6 @@ fn expect_stated(time_zone: Str, expires_at: Str, stated: Str) {
   })
 }
 
-const chicago_rule = "CST6CDT,M3.2.0,M11.1.0"
-
 test "a name that TZ spells out is only stated if it's one of the United States'" {
   expect_stated("Eastern-5", "2038-07-05T23:00:00Z", "Monday, July 5, 2038 at 11:00 PM UTC")
   expect_stated(chicago_rule, "2038-07-05T23:00:00Z", "Monday, July 5, 2038 at 6:00 PM CDT")
@@ -1066,14 +885,9 @@ fn set_discount(job: Str, percent: Str) {
   write_file("job.json", job.replace(`"planes"`, "\"discount_percent\": {percent}, \"planes\""))
 }
 
-test "a discount is 0 to 100, to two places" {
-  percent = each("-5", "-0.01", "100.01", "7.125", "null", `"10%"`)
-  expect_job_refused(`"discount_percent": ` + percent, "discount_percent")
-}
-
 test "a job with a discount is measured as before, and gets as far as the settings" {
   percent = each("10", "7.25", "100")
-  with_settings(["SUPPLIER_URL", "SUPPLIER_TOKEN", "SMTP", "TZ"], () => {
+  with_settings(no_settings, () => {
     write_file("job.json", whole_job_json)
     measured = run_command("measure job.json")
     set_discount(whole_job_json, percent)
@@ -1197,28 +1011,6 @@ test "a discount that takes nothing off changes nothing in the email" {
 
 // ## A large job
 
-const barn_json = """
-  \{"homeowner": \{"name": "Homeowner", "email": "owner@home.example"\}, "address": "1 Farm Lane",
-    "shingles": \{"sku": "TL-30"\}, "underlayment": \{"sku": "FELT-15", "squares_per_roll": 4\},
-    "planes": [\{"name": "Barn", "plan_area": 30000, "pitch": 6\}]\}
-  """
-
-test "a barn is measured in thousands" {
-  with_tool(() => {
-    write_file("job.json", barn_json)
-    expect run_command("measure job.json") == CommandResult {
-      stdout: """
-        Plane  Plan sq ft  Pitch  Multiplier  Waste  Squares  Bundles
-        Barn    30,000.00   6/12      1.1180    10%      369    1,107
-        Total                                            369    1,107
-
-        Underlayment: 93 rolls
-
-        """,
-    }
-  })
-}
-
 test "the supplier is asked for all that a barn needs, for the company's number of days" {
   days = each(30, 1, 366, Int.max_value())
   with_tool(() => {
@@ -1240,7 +1032,7 @@ test "with no settings, SUPPLIER_URL is named, unless the company's file has a m
     ("0", "SUPPLIER_URL"),
     ("-0.01", "labor_per_square"),
   )
-  with_settings(["SUPPLIER_URL", "SUPPLIER_TOKEN", "SMTP", "TZ"], () => {
+  with_settings(no_settings, () => {
     write_file("job.json", barn_json)
     write_file("company.json", company_json.replace("185.50,\n  \"hold_days\": 4", terms))
     expect refusal(2).contains(named)

@@ -10,6 +10,13 @@ pub const job_json: Str = embed "../example/job.json"
 pub const whole_job_json: Str = embed "../example/whole_job.json"
 pub const company_json: Str = embed "../example/company.json"
 
+// A job whose quantities are in the thousands.
+pub const barn_json = """
+  \{"homeowner": \{"name": "Homeowner", "email": "owner@home.example"\}, "address": "1 Farm Lane",
+    "shingles": \{"sku": "TL-30"\}, "underlayment": \{"sku": "FELT-15", "squares_per_roll": 4\},
+    "planes": [\{"name": "Barn", "plan_area": 30000, "pitch": 6\}]\}
+  """
+
 // A job with the example's products, one small plane and these other fields.
 pub fn porch_json(fields: Str) -> Text {
   planes = `"planes": [{"name": "Porch", "plan_area": 100, "pitch": 4}], `

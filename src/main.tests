@@ -1,19 +1,16 @@
 // Helpers for the tests in scenes/, which has a file for each subject. Those run the real main on a
 // simulated machine, with a fake supplier and mail relay. Each begins on Monday 2027-03-01 at 09:00
 // UTC.
-import json
 import sim
 import tasks
 import server/scenarios {
   Behavior, CommandResult, FakeResponse, OutgoingCall, PeerRequest, Peers, checkpoint,
   mail_relay_address, peer_address, run_command, set_peer, set_peer_behavior, wait, write_file,
 }
-import ./hold { HeldItem, Hold }
-import ./job { Positive }
-import ./money { Price, Usd }
+import ./hold { Hold }
 import ./samples {
-  barn_json, company_json, hold_json, job_json, listing_json, listings_of, names_code, porch_json,
-  sample_hold, whole_hold, whole_job_json,
+  company_json, hold_json, job_json, names_code, porch_json, sample_hold, whole_hold,
+  whole_job_json,
 }
 
 // `holds` has each hold that was placed, by its idempotency key.
@@ -174,66 +171,10 @@ test "a hold that spans a change of the clocks is stated by the clocks on its la
   })
 }
 
-test "prices are held for three days unless the company says otherwise" {
-  with_tool(() => {
-    write_file("company.json", company_json.replace(",\n  \"hold_days\": 4", ""))
-    expect run_send().stdout.contains("expires on Thursday, March 4, 2027 at 3:00 AM CST")
-  })
-}
-
-test "a hold that's refused, expired or short ends with 1" {
-  with_tool(() => {
-    reply_with(`{"reason":"sold out"}`, status: 422)
-    expect refusal(1) == "roofquote: the quote wasn't sent: the supplier refused a hold: sold out\n"
-
-    reply_with(hold_json(sample_hold(now())))
-    expect refusal(1).contains("hold H-1042 has expired or is about to, on Monday, March 1")
-
-    reply_with(hold_json(items: []))
-    expect refusal(1).contains("doesn't give one price for 72 of ARCH-SLATE")
-  })
-}
-
-table Unpriced | per_bundle: Price | per_roll: Price | sku: Str {
-  shingles     | 0                 | 112.99          | "ARCH-SLATE"
-  underlayment | 38.45             | 0               | "SYN-10"
-  both         | 0                 | 0               | "ARCH-SLATE"
-}
-
-test "a product that's held at 0 isn't quoted, and is named" {
-  unpriced = each(Unpriced.all)
-  with_tool(() => {
-    reply_with(hold_json(sample_hold(per_bundle: unpriced.per_bundle, per_roll: unpriced.per_roll)))
-    expect refusal(1)
-      == "roofquote: the quote wasn't sent: the supplier gave no price for {unpriced.sku}\n"
-  })
-}
-
-test "one cent is a price" {
-  with_tool(() => {
-    reply_with(hold_json(sample_hold(per_bundle: 0.01)))
-    expect sent_quote().total == "$4,791.69"
-  })
-}
-
-test "a 0 on an item that the job didn't ask for doesn't matter" {
-  with_tool(() => {
-    reply_with(hold_json(items: listings_of(sample_hold()) + [listing_json("DELIVERY", "1", "0")]))
-    expect sent_quote().total == "$7,559.37"
-  })
-}
-
 test "labor can be free" {
   with_tool(() => {
     write_file("company.json", company_json.replace("185.50", "0"))
     expect sent_quote().total == "$3,107.37"
-  })
-}
-
-test "a reason with a line break or a terminal's codes is shown, safely and on one line" {
-  with_tool(() => {
-    reply_with(`{"reason":"sold out\nuntil \u001b[1mMay\n"}`, status: 422)
-    expect refusal(1).ends_with(`refused a hold: sold out\x0auntil \x1b[1mMay` + "\n")
   })
 }
 
@@ -345,37 +286,6 @@ test "a starter course shares the shingles' SKU, but adds no squares to labor or
   })
 }
 
-test "a hold that covers either line of a SKU, but not in one listing of their sum, isn't quoted" {
-  quantities: List<Positive> = each([21], [13, 9], [22, 22], [])
-  with_whole_job(() => {
-    var hold = whole_hold()
-    edge = hold.items.remove(3)
-    hold.items.extend(quantities.map(quantity => HeldItem { ..edge, quantity }))
-    reply_with(hold_json(hold))
-    expect refusal(1).contains("doesn't give one price for 22 of DE-10")
-  })
-}
-
-test "of several accessories at 0, the job's first is named" {
-  is_reversed = each(false, true)
-  with_whole_job(() => {
-    var hold = whole_hold()
-    hold.items[2].unit_price = 0
-    hold.items[4].unit_price = 0
-    if is_reversed { hold.items.reverse() }
-    reply_with(hold_json(hold))
-    expect refusal(1) == "roofquote: the quote wasn't sent: the supplier gave no price for RC-25\n"
-  })
-}
-
-test "a sum that's too large to ask for is refused before a hold is placed" {
-  starter = `{"name": "Starter", "sku": "ARCH-SLATE", "quantity": 9223372036854775807}`
-  with_tool(() => {
-    write_file("job.json", porch_json("\"accessories\": [{starter}]"))
-    expect refusal(2) == "roofquote: the job is too large to work out\n" and Peers.holds.is_empty()
-  })
-}
-
 // ## Previews
 
 test "a preview makes the same request, and prints the email's text and the materials' cost" {
@@ -425,223 +335,6 @@ test "a preview fails just as send does, and prints nothing" {
     )
 
     _ = refusal_by_both(setback.exit_code)
-  })
-}
-
-test "a send after a preview places its own hold" {
-  with_tool(() => {
-    expect run_preview().stdout.contains("under hold H-1.")
-    expect sent_quote().text.contains("under hold H-2.")
-  })
-}
-
-// ## Odd holds
-
-test "items that the job didn't ask for change nothing" {
-  extras: List<Text> = [
-    listing_json("DELIVERY", "0", "0"),
-    listing_json("REBATE", "1", "-5"),
-    listing_json("FUEL", "1", "0.125"),
-    listing_json("PALLET", "1", "null"),
-    `{"note": "thanks"}`,
-  ]
-  with_tool(() => {
-    reply_with(hold_json())
-    usual = sent_quote()
-    reply_with(hold_json(items: listings_of(sample_hold()) + extras))
-    expect sent_quote() == usual and usual.total == "$7,559.37"
-    expect run_preview().stdout.ends_with("The materials cost you $3,107.37.\n")
-  })
-}
-
-test "what the job doesn't need may be nested to any depth" {
-  deep = "[".repeat(20_000) + "]".repeat(20_000)
-  var items = listings_of(sample_hold())
-  items[1] = items[1].replace(`}`, `, "lots": ` + deep + `}`)
-  items.insert(0, deep)
-  with_tool(() => {
-    reply_with(hold_json(items: items))
-    expect sent_quote().total == "$7,559.37"
-  })
-}
-
-type FieldName = sku | quantity | unit_price | note
-
-// An item can be any JSON at all, or an object that has, lacks or repeats any of the usual fields.
-type StrayItem = anything(json.Sample) | fields(List<(FieldName, json.Sample)>)
-
-fn StrayItem.json(self) -> Text {
-  match self {
-    :anything(sample) => sample.tree().json()
-    :fields(fields) => {
-      members = fields.map(((field, value)) => "\"{field.name}\": {value.tree().json()}")
-      "\{{members.join(", ")}\}"
-    }
-  }
-}
-
-type Spare = Int where 0 <= it <= 1_000_000
-type Cents = Int where 1 <= it <= 1_000_000_000
-
-// JSON has several ways to write one number.
-type Notation = plain | trailing_zeros | exponent
-
-fn Notation.write(self, hundredths: Int) -> Text {
-  match self {
-    :plain => Usd.units(hundredths).text().without_trailing_zeros()
-    :trailing_zeros => "{Usd.units(hundredths).text()}0"
-    :exponent => "{hundredths}e-2"
-  }
-}
-
-// A listing that has at least what the job needs.
-data Enough { spare: Spare, cents: Cents, notation: Notation }
-
-fn Enough.json(self, sku: Str, needed: Int) -> Text {
-  listing_json(sku, @notation.write(100 * (needed + @spare)), @notation.write(@cents))
-}
-
-test "a hold that has enough of each SKU, at whole cents, is quoted whatever else it lists" (
-  shingles: Enough,
-  rolls: Enough,
-  strays: List<StrayItem>,
-) {
-  var items = strays
-    .map(stray => stray.json())
-    .filter(item => not item.contains(`"ARCH-SLATE"`) and not item.contains(`"SYN-10"`))
-  items.insert(Sim.below(items.size + 1), shingles.json("ARCH-SLATE", 72))
-  items.insert(Sim.below(items.size + 1), rolls.json("SYN-10", 3))
-  cost = letter.dollars(Usd.units(72 * shingles.cents + 3 * rolls.cents))
-  with_tool(() => {
-    reply_with(hold_json(items: items))
-    run = run_preview()
-    expect run.exit_code == 0 and run.stdout.ends_with("The materials cost you {cost}.\n")
-  })
-}
-
-const no_offset = "2038-07-05T23:00:00"
-
-test "a SKU that's sold out, or has a wrong quantity or price, is named" {
-  (quantity, price) =
-    each(("0", each("0", "112.99", "null")), ("3.5", "112.99"), ("3", each("-5", "112.995")))
-  var items = listings_of(sample_hold())
-  items[1] = listing_json("SYN-10", quantity, price)
-  with_tool(() => {
-    reply_with(hold_json(items: items))
-    expect refusal_by_both(1).contains("SYN-10")
-  })
-}
-
-test "a SKU that's listed again as sold out is named" {
-  with_tool(() => {
-    reply_with(
-      hold_json(items: listings_of(sample_hold()) + [listing_json("SYN-10", "0", "112.99")])
-    )
-    expect refusal_by_both(1).contains("SYN-10")
-  })
-}
-
-test "a price of 0 is named before a sold-out SKU or an expiry with no offset" {
-  items: List<Text> = [
-    listing_json("ARCH-SLATE", "72", "0"),
-    listing_json("SYN-10", each("3", "0"), "112.99"),
-  ]
-  hold = each(hold_json(items: items), hold_json(items: items, expires_at: no_offset))
-  with_tool(() => {
-    reply_with(hold)
-    expect refusal_by_both(1).ends_with("the supplier gave no price for ARCH-SLATE\n")
-  })
-}
-
-test "with the usual items, an expiry with no offset ends with 3" {
-  with_tool(() => {
-    reply_with(hold_json(expires_at: no_offset))
-    expect refusal_by_both(3).contains("expires_at")
-  })
-}
-
-// Each is what an item has after its SKU. No good quantity is too few for either of the products.
-table QuantityField | written: Str                         | is_good: Bool {
-  plenty            | `, "quantity": 100`                  | true
-  too_few           | `, "quantity": 2`                    | false
-  sold_out          | `, "quantity": 0`                    | false
-  negative          | `, "quantity": -100`                 | false
-  fraction          | `, "quantity": 100.5`                | false
-  uncountable       | `, "quantity": 1e30`                 | false
-  words             | `, "quantity": "plenty"`             | false
-  null              | `, "quantity": null`                 | false
-  missing           | ""                                   | false
-  repeated          | `, "quantity": 100, "quantity": 200` | false
-}
-
-table PriceField | written: Str                              | is_good: Bool {
-  cents          | `, "unit_price": 38.45`                   | true
-  in_quotes      | `, "unit_price": "38.45"`                 | true
-  zero           | `, "unit_price": 0.00`                    | false
-  negative       | `, "unit_price": -5`                      | false
-  fraction       | `, "unit_price": 0.001`                   | false
-  uncountable    | `, "unit_price": 1e30`                    | false
-  object         | `, "unit_price": {"usd": 5}`              | false
-  null           | `, "unit_price": null`                    | false
-  missing        | ""                                        | false
-  repeated       | `, "unit_price": 38.45, "unit_price": 50` | false
-}
-
-// The ways that a hold can list one of the job's SKUs.
-type Listed =
-  | usual
-  | absent
-  | once(QuantityField, PriceField)
-  | twice(QuantityField, PriceField)  // The other listing is a usual one.
-  | with_another_sku
-
-fn Listed.items(self, sku: Str) -> List<Text> {
-  start = `{"sku": ` + json.quote(sku)
-  usual = listing_json(sku, "100", "38.45")
-  match self {
-    :usual => [usual]
-    :absent => []
-    :once(quantity, price) => [start + quantity.written + price.written + `}`]
-    :twice(quantity, price) => [usual, start + quantity.written + price.written + `}`]
-    :with_another_sku => [usual.replace(`}`, `, "sku": "DELIVERY"}`)]
-  }
-}
-
-fn Listed.has_zero(self) -> Bool { self is :once(_, :zero) | :twice(_, :zero) }
-
-fn Listed.is_good(self) -> Bool {
-  self is :usual or (self is :once(quantity, price) and quantity.is_good and price.is_good)
-}
-
-table Unreadable | right: Str   | wrong: Str | field: Str {
-  no_offset      | `Z"`         | `"`        | "expires_at"
-  no_expiry      | "expires_at" | "until"    | "expires_at"
-  two_expiries   | `"items"`    | `"expires_at": "2039-07-05T23:00:00Z", "items"` | "expires_at"
-  blank_id       | "H-1042"     | " "        | "id"
-  id_is_a_number | `"H-1042"`   | "1042"     | "id"
-}
-
-test "a 0 is named first, then an unreadable id or expiry, and then any SKU that isn't held" (
-  shingles: Listed,
-  rolls: Listed,
-  unreadable: Unreadable?,
-) {
-  var hold = hold_json(items: rolls.items("SYN-10") + shingles.items("ARCH-SLATE"))
-  if unreadable is some(flaw) { hold = hold.replace(flaw.right, flaw.wrong) }
-
-  products = [(shingles, "ARCH-SLATE"), (rolls, "SYN-10")]
-  with_tool(() => {
-    reply_with(hold)
-    if products.first_where(((listed, _)) => listed.has_zero()) is some((_, sku)) {
-      expect refusal_by_both(1).ends_with("the supplier gave no price for {sku}\n")
-    } else if unreadable is some(flaw) {
-      expect refusal_by_both(3).contains("but its {flaw.field} isn't")
-    } else if products.first_where(((listed, _)) => not listed.is_good()) is some((_, sku)) {
-      message = refusal_by_both(1)
-      expect message.contains("doesn't give one price for") and message.ends_with(" of {sku}\n")
-    } else {
-      expect sent_quote().total == "$7,335.75"
-    }
   })
 }
 
@@ -857,23 +550,6 @@ test "a discount that takes nothing off changes nothing in the email" {
     sent = sent_quote()
     set_discount(job_json, percent)
     expect sent_quote() == sent
-  })
-}
-
-// ## A large job
-
-test "the supplier is asked for all that a barn needs, for the company's number of days" {
-  days = each(30, 1, 366, Int.max_value())
-  with_tool(() => {
-    write_file("job.json", barn_json)
-    write_file("company.json", company_json.replace(`"hold_days": 4`, "\"hold_days\": {days}"))
-    reply_with("", status: 422)
-    since = checkpoint()
-    _ = refusal(1)
-
-    items = `[{"sku":"TL-30","quantity":1107},{"sku":"FELT-15","quantity":93}]`
-    expect since.outgoing_calls("POST") is [request]
-      and request.body == `{"items":` + items + `,"days":` + "{days}" + `}`
   })
 }
 

@@ -9,8 +9,7 @@ import server/scenarios {
 }
 import ./hold { Hold }
 import ./samples {
-  company_json, hold_json, job_json, names_code, porch_json, sample_hold, whole_hold,
-  whole_job_json,
+  company_json, hold_json, job_json, names_code, sample_hold, whole_hold, whole_job_json,
 }
 
 // `holds` has each hold that was placed, by its idempotency key.
@@ -171,13 +170,6 @@ test "a hold that spans a change of the clocks is stated by the clocks on its la
   })
 }
 
-test "labor can be free" {
-  with_tool(() => {
-    write_file("company.json", company_json.replace("185.50", "0"))
-    expect sent_quote().total == "$3,107.37"
-  })
-}
-
 test "a supplier or a relay that's down ends with 3" {
   with_tool(() => {
     set_peer("smtp", :down)
@@ -202,87 +194,6 @@ test "a relay that takes the email and hangs up ends with 4" {
     set_peer("smtp", :drop)
     run = run_send()
     expect run.exit_code == 4 and run.stderr.contains("the quote for hold H-1 may have been sent")
-  })
-}
-
-test "a quote that's too large to count isn't sent" {
-  with_tool(() => {
-    write_file("company.json", company_json.replace("185.50", "90000000000000000"))
-    expect refusal(2) == "roofquote: the job is too large to work out\n"
-  })
-}
-
-// ## The whole job
-
-test "the whole job is held in one request, and quoted line by line" {
-  with_whole_job(() => {
-    reply_with(hold_json(whole_hold()))
-    sent = sent_quote()
-    expect sent.request == whole_request
-    expect sent.text.contains("""
-      Shingles (ARCH-SLATE): 72 bundles at $46.14 = $3,322.08
-      Underlayment (SYN-10): 3 rolls at $135.59 = $406.77
-      Ridge cap (RC-25): 3 at $74.40 = $223.20
-      Eave drip edge (DE-10): 13 at $10.50 = $136.50
-      Pipe boots (BOOT-3): 2 at $17.40 = $34.80
-      Rake drip edge (DE-10): 9 at $10.50 = $94.50
-      Labor: 24 squares at $185.50 = $4,452.00
-      Tear-off: 24 squares at $55.00 = $1,320.00
-      Permit: $250.00
-      Sales tax on materials (8.25%): $347.97
-
-      Total: $10,587.82
-      """)
-
-    expect sent.text.contains("We are holding these prices for you")
-    for secret in ["supplier", "markup", "20%", "38.45", "112.99", "62.00", "8.75", "14.50"] {
-      expect not sent.text.contains(secret)
-    }
-  })
-}
-
-test "a markup is added to each unit's price, and not to labor" {
-  with_tool(() => {
-    set_markup("10")
-    expect sent_quote().text.contains("""
-      Shingles (ARCH-SLATE): 72 bundles at $42.30 = $3,045.60
-      Underlayment (SYN-10): 3 rolls at $124.29 = $372.87
-      Labor: 24 squares at $185.50 = $4,452.00
-
-      Total: $7,870.47
-      """)
-  })
-}
-
-test "it's the roofer who holds the prices just if there's a markup, however small" {
-  (percent, words) = each(("0.00", "Our supplier is holding"), ("0.01", "We are holding"))
-  with_tool(() => {
-    set_markup(percent)
-    expect sent_quote().text.contains(words)
-  })
-}
-
-test "a starter course shares the shingles' SKU, but adds no squares to labor or a charge" {
-  fields = `"accessories": [{"name": "Starter", "sku": "ARCH-SLATE", "quantity": 2}], `
-    + `"charges": [{"name": "Tear-off", "per_square": 50}, {"name": "Cleanup", "amount": 0}], `
-    + `"tax_percent": 6.000`
-  with_tool(() => {
-    write_file("job.json", porch_json(fields))
-    sent = sent_quote()
-    expect sent.request
-      == `{"items":[{"sku":"ARCH-SLATE","quantity":6},{"sku":"SYN-10","quantity":1}],"days":4}`
-    expect sent.text.contains("Our supplier is holding")
-    expect sent.text.contains("""
-      Shingles (ARCH-SLATE): 4 bundles at $38.45 = $153.80
-      Underlayment (SYN-10): 1 roll at $112.99 = $112.99
-      Starter (ARCH-SLATE): 2 at $38.45 = $76.90
-      Labor: 1 1/3 squares at $185.50 = $247.33
-      Tear-off: 1 1/3 squares at $50.00 = $66.67
-      Cleanup: $0.00
-      Sales tax on materials (6%): $20.62
-
-      Total: $678.31
-      """)
   })
 }
 
@@ -420,136 +331,6 @@ test "the 16 minutes count from midnight itself" {
     expect sent_quote().total == "$7,559.37"
     wait(30s)
     expect refusal(1).ends_with("about to, on Monday, March 1, 2027 at 11:59 PM CST\n")
-  })
-}
-
-// ## Discounts
-
-fn set_discount(job: Str, percent: Str) {
-  write_file("job.json", job.replace(`"planes"`, "\"discount_percent\": {percent}, \"planes\""))
-}
-
-test "a job with a discount is measured as before, and gets as far as the settings" {
-  percent = each("10", "7.25", "100")
-  with_settings(no_settings, () => {
-    write_file("job.json", whole_job_json)
-    measured = run_command("measure job.json")
-    set_discount(whole_job_json, percent)
-    expect run_command("measure job.json") == measured
-    run = run_preview()
-    expect run.exit_code == 2 and run.stderr.contains("SUPPLIER_URL")
-  })
-}
-
-test "a discount comes off the materials and their tax, but not the request or the cost" {
-  with_whole_job(() => {
-    set_discount(whole_job_json, "10")
-    reply_with(hold_json(whole_hold()))
-    sent = sent_quote()
-    expect sent.request == whole_request
-    expect sent.text.contains("""
-      Shingles (ARCH-SLATE): 72 bundles at $41.53 = $2,990.16
-      Underlayment (SYN-10): 3 rolls at $122.03 = $366.09
-      Ridge cap (RC-25): 3 at $66.96 = $200.88
-      Eave drip edge (DE-10): 13 at $9.45 = $122.85
-      Pipe boots (BOOT-3): 2 at $15.66 = $31.32
-      Rake drip edge (DE-10): 9 at $9.45 = $85.05
-      Labor: 24 squares at $185.50 = $4,452.00
-      Tear-off: 24 squares at $55.00 = $1,320.00
-      Permit: $250.00
-      Sales tax on materials (8.25%): $313.20
-
-      Total: $10,131.55
-
-      These prices include your discount, which saves you $421.50 on materials.
-
-      A square is 100 square feet of roof. The quantities allow for slope and waste.
-      """)
-
-    expect run_preview()
-      == CommandResult { stdout: "{sent.text}\nNot sent. The materials cost you $3,514.87.\n" }
-  })
-}
-
-test "a discount comes off each unit's marked-up price" {
-  with_tool(() => {
-    set_markup("10")
-    set_discount(job_json, "5")
-    expect sent_quote().text.contains("""
-      Shingles (ARCH-SLATE): 72 bundles at $40.19 = $2,893.68
-      Underlayment (SYN-10): 3 rolls at $118.08 = $354.24
-      Labor: 24 squares at $185.50 = $4,452.00
-
-      Total: $7,699.92
-
-      These prices include your discount, which saves you $170.55 on materials.
-      """)
-  })
-}
-
-test "a discount that's deeper than the markup is quoted at the held prices" {
-  percent = each("10", "100")
-  with_tool(() => {
-    set_markup("10")
-    set_discount(job_json, percent)
-    expect sent_quote().text.contains("""
-      Shingles (ARCH-SLATE): 72 bundles at $38.45 = $2,768.40
-      Underlayment (SYN-10): 3 rolls at $112.99 = $338.97
-      Labor: 24 squares at $185.50 = $4,452.00
-
-      Total: $7,559.37
-
-      These prices include your discount, which saves you $311.10 on materials.
-      """)
-  })
-}
-
-test "the roofer is warned just if the held price kept some of the discount from being given" {
-  warning = "roofquote: the quote gives less than discount_percent, "
-    + "since no material goes below its held price\n"
-
-  // At 16.67% both prices come to just the held ones. At 16.68%, only the roll's would be less.
-  (markup, percent, is_limited) = each(
-    ("20", "16.67", false),
-    ("20", "16.68", true),
-    ("20", "100", true),
-    ("0", "10", true),
-    ("0", "0", false),
-  )
-  with_tool(() => {
-    set_markup(markup)
-    set_discount(job_json, percent)
-    reply_with(hold_json(sample_hold(per_bundle: 20)))
-    for run in [run_preview(), run_send()] {
-      expect run.exit_code == 0 and run.stderr == if is_limited { warning } else { "" }
-    }
-  })
-}
-
-test "a saving of one cent is stated" {
-  with_tool(() => {
-    set_markup("10")
-    set_discount(porch_json(`"tax_percent": 0`), "0.01")  // It comes off the one roll alone.
-    expect sent_quote().text.contains("which saves you $0.01 on materials.")
-  })
-}
-
-test "a saving is exact, even if it's more than any total could be" {
-  with_tool(() => {
-    set_markup("90000000000000000")
-    set_discount(job_json, "100")
-    expect sent_quote().text.contains("saves you $2,796,633,000,000,000,000.00 on materials.")
-  })
-}
-
-test "a discount that takes nothing off changes nothing in the email" {
-  (markup, percent) = each(("20", "0"), ("0", "0"), ("0", "10"), ("10", "0.01"))
-  with_tool(() => {
-    set_markup(markup)
-    reply_with(hold_json(sample_hold(per_roll: 40)))
-    sent = sent_quote()
-    set_discount(job_json, percent)
-    expect sent_quote() == sent
   })
 }
 

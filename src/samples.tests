@@ -17,10 +17,15 @@ pub const barn_json = """
     "planes": [\{"name": "Barn", "plan_area": 30000, "pitch": 6\}]\}
   """
 
+// The example's job, with these planes in place of its own.
+pub fn roof_json(planes: [Str]) -> Text {
+  job_json.cut_text(`"planes"`).0 + `"planes": [` + planes.join(", ") + `]}`
+}
+
 // A job with the example's products, one small plane and these other fields.
 pub fn porch_json(fields: Str) -> Text {
-  planes = `"planes": [{"name": "Porch", "plan_area": 100, "pitch": 4}], `
-  job_json.cut_text(`"planes"`).0 + planes + fields + `}`
+  roof_json([`{"name": "Porch", "plan_area": 100, "pitch": 4}`])
+    .replace(`"planes"`, fields + `, "planes"`)
 }
 
 pub fn sample_job() -> Job {

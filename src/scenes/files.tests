@@ -1,13 +1,26 @@
 // Which jobs and companies' files are refused, and what their optional fields mean.
 import server/scenarios { CommandResult, Peers, run_command, write_file }
 import ../main {
-  FakeSupplier, preview_command, refusal, reply_with, send_command, sent_quote, with_tool,
+  FakeSupplier, preview_command, refusal_by_both, reply_with, send_command, sent_quote, with_tool,
 }
 import ../samples { company_json, hold_json, job_json, porch_json, whole_hold }
 
 with scenarios, Peers = FakeSupplier {}
 
 // ## A job
+
+// Expects each command to refuse the job, and to say where the mistake is.
+fn expect_job_refused(job: Str, named: Str) {
+  with_tool(() => {
+    write_file("job.json", job)
+    for command in ["measure job.json", preview_command, send_command] {
+      run = run_command(command)
+      expect run.exit_code == 2 and run.stdout == "" and run.stderr.contains(named)
+    }
+
+    expect Peers.holds.is_empty()
+  })
+}
 
 test "a missing job is refused" {
   with_tool(() => {
@@ -31,24 +44,11 @@ table Mistake     | right: Str               | wrong: Str                       
 
 test "a mistake in a job is refused by name" {
   mistake = each(Mistake.all)
-  with_tool(() => {
-    write_file("job.json", job_json.replace(mistake.right, mistake.wrong))
-    run = run_command("measure job.json")
-    expect run.exit_code == 2 and run.stdout == "" and run.stderr.contains(mistake.named)
-  })
+  expect_job_refused(job_json.replace(mistake.right, mistake.wrong), mistake.named)
 }
 
-// Expects each command to refuse a job with these fields, and to say where the mistake is.
-fn expect_job_refused(fields: Str, named: Str) {
-  with_tool(() => {
-    write_file("job.json", porch_json(fields))
-    for command in ["measure job.json", preview_command, send_command] {
-      run = run_command(command)
-      expect run.exit_code == 2 and run.stdout == "" and run.stderr.contains(named)
-    }
-
-    expect Peers.holds.is_empty()
-  })
+test "a misspelled field of a job is told its right name" {
+  expect_job_refused(job_json.replace("valleys", "valley"), "valleys")
 }
 
 test "an accessory needs either a quantity or both lengths, all more than 0" {
@@ -67,7 +67,10 @@ test "an accessory needs either a quantity or both lengths, all more than 0" {
     (`, "feet": 62.5, "feet_per_unit": 0`, "accessories[0].feet_per_unit"),
     (`, "quantity": 3, "waste": 10`, "accessories[0]"),
   )
-  expect_job_refused(`"accessories": [{"name": "Ridge cap", "sku": "RC-25"` + amounts + `}]`, named)
+  expect_job_refused(
+    porch_json(`"accessories": [{"name": "Ridge cap", "sku": "RC-25"` + amounts + `}]`),
+    named,
+  )
 }
 
 test "an accessory's name and SKU have to fit in one line" {
@@ -76,7 +79,7 @@ test "an accessory's name and SKU have to fit in one line" {
     (`"name": "Ridge cap", "sku": " "`, "accessories[0].sku"),
     (`"name": "Ridge cap"`, "accessories[0]"),
   )
-  expect_job_refused(`"accessories": [{"quantity": 3, ` + labels + `}]`, named)
+  expect_job_refused(porch_json(`"accessories": [{"quantity": 3, ` + labels + `}]`), named)
 }
 
 test "a charge needs either an amount or a per_square, of 0 or more" {
@@ -90,7 +93,10 @@ test "a charge needs either an amount or a per_square, of 0 or more" {
     (`{"name": "Tear-off", "amount": 5, "per_sqaure": 55}`, "charges[1]"),
     (`{"name": "Tear\noff", "amount": 5}`, "charges[1].name"),
   )
-  expect_job_refused(`"charges": [{"name": "Permit", "amount": 250}, ` + charge + `]`, named)
+  expect_job_refused(
+    porch_json(`"charges": [{"name": "Permit", "amount": 250}, ` + charge + `]`),
+    named,
+  )
 }
 
 test "what's ignored in a hold is still refused in a job" {
@@ -101,17 +107,17 @@ test "what's ignored in a hold is still refused in a job" {
     (`"charges": [{"name": "Rebate", "amount": -5}]`, "charges[0].amount"),
     (`"charges": [{"name": "Delivery", "amount": null}]`, "charges[0]"),
   )
-  expect_job_refused(fields, named)
+  expect_job_refused(porch_json(fields), named)
 }
 
 test "a rate of tax is 0 to 100, to three places" {
   percent = each("100.001", "-0.001", "8.2501", "null", `"8.25%"`)
-  expect_job_refused(`"tax_percent": ` + percent, "tax_percent")
+  expect_job_refused(porch_json(`"tax_percent": ` + percent), "tax_percent")
 }
 
 test "a discount is 0 to 100, to two places" {
   percent = each("-5", "-0.01", "100.01", "7.125", "null", `"10%"`)
-  expect_job_refused(`"discount_percent": ` + percent, "discount_percent")
+  expect_job_refused(porch_json(`"discount_percent": ` + percent), "discount_percent")
 }
 
 test "a job's empty lists and a tax of 0 mean the same as leaving them out" {
@@ -127,6 +133,14 @@ test "a job's empty lists and a tax of 0 mean the same as leaving them out" {
 
 // ## The company
 
+test "a quote needs --company" {
+  command = each("preview job.json", "send job.json")
+  with_tool(() => {
+    run = run_command(command)
+    expect run.exit_code == 2 and run.stdout == "" and run.stderr.contains("--company")
+  })
+}
+
 test "a mistake in the company's file is named, and no hold is placed" {
   (right, wrong, named) = each(
     ("185.50", each("-185.50", "185.125"), "labor_per_square"),
@@ -136,6 +150,6 @@ test "a mistake in the company's file is named, and no hold is placed" {
   )
   with_tool(() => {
     write_file("company.json", company_json.replace(right, wrong))
-    expect refusal(2).contains(named) and Peers.holds.is_empty()
+    expect refusal_by_both(2).contains(named) and Peers.holds.is_empty()
   })
 }

@@ -1,7 +1,7 @@
 // What `measure` prints.
 import server/scenarios { CommandResult, Peers, run_command, write_file }
 import ../main { FakeSupplier, with_tool }
-import ../samples { barn_json, porch_json, whole_job_json }
+import ../samples { barn_json, porch_json, roof_json, whole_job_json }
 
 with scenarios, Peers = FakeSupplier {}
 
@@ -16,6 +16,52 @@ test "measure shows the working for each plane" {
         Total                                              24       72
 
         Underlayment: 3 rolls
+
+        """,
+    }
+  })
+}
+
+test "measure rounds a sliver up but not an exact area, and adds waste for each feature" {
+  job = roof_json([
+    `{"name": "Flat", "plan_area": 1000, "pitch": 0}`,
+    `{"name": "Sliver more", "plan_area": 1000.01, "pitch": 0}`,
+    `{"name": "Tower", "plan_area": 100, "pitch": 24, "valleys": true, "hips": true, "dormers": true}`,
+    `{"name": "Dormer", "plan_area": 250, "pitch": 12, "dormers": true, "hips": false}`,
+  ])
+  with_tool(() => {
+    write_file("job.json", job)
+    expect run_command("measure job.json") == CommandResult {
+      stdout: """
+        Plane        Plan sq ft  Pitch  Multiplier  Waste  Squares  Bundles
+        Flat           1,000.00   0/12      1.0000    10%       11       33
+        Sliver more    1,000.01   0/12      1.0000    10%   11 1/3       34
+        Tower            100.00  24/12      2.2361    20%        3        9
+        Dormer           250.00  12/12      1.4142    15%    4 1/3       13
+        Total                                               29 2/3       89
+
+        Underlayment: 3 rolls
+
+        """,
+    }
+  })
+}
+
+test "the smallest plane takes a bundle, and its accents don't shift the columns" {
+  job = roof_json([
+    `{"name": "Patio", "plan_area": 900, "pitch": 0}`,
+    `{"name": "Cañón", "plan_area": 0.01, "pitch": 0}`,
+  ])
+  with_tool(() => {
+    write_file("job.json", job)
+    expect run_command("measure job.json") == CommandResult {
+      stdout: """
+        Plane  Plan sq ft  Pitch  Multiplier  Waste  Squares  Bundles
+        Patio      900.00   0/12      1.0000    10%       10       30
+        Cañón        0.01   0/12      1.0000    10%      1/3        1
+        Total                                         10 1/3       31
+
+        Underlayment: 2 rolls
 
         """,
     }

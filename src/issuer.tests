@@ -165,12 +165,12 @@ fn stall_last_line(pause_ms: Int) -> Run {
   play(Script { hold_lasts: 16m + 5s, last_line_steps })
 }
 
-test "a last line that stalls briefly still goes" {
+test "an email whose last line stalls briefly still goes" {
   run = stall_last_line(20_000)
   expect run.outcome == :sent and run.arrivals.size == 1
 }
 
-test "a last line that stalls for long is given up before the hold expires" {
+test "an email whose last line stalls for long is given up before the hold expires" {
   run = stall_last_line(each(35_000, 70_000))
   expect run.outcome is :unsent(:perhaps_sent(_)) and run.arrivals.is_empty()
 }
@@ -239,7 +239,7 @@ test "an email that the relay reads after the tool has stopped waiting may have 
   expect run.outcome is :unsent(:perhaps_sent(_)) and run.arrivals.size == 1
 }
 
-test "an attempt is given up after 15 minutes, even if no one reply is late" {
+test "an email is given up after 15 minutes, even if no one reply is late" {
   run = play(Script { relay_delay_ms: 110_000, final_delay_ms: 300_000 })
   expect run.outcome is :unsent(:perhaps_sent(_)) and run.arrivals.size == 1
 }
@@ -271,7 +271,7 @@ fn refusing_at(stage: Stage, reply: Text) -> Script {
 }
 
 // `play` checks that no reason has a name from code.
-test "any refusal is given with its code, and a 530 with SMTP_LOGIN" (
+test "any refusal by the relay is given with its code, and a 530 with SMTP_LOGIN" (
   stage: Stage,
   drawn: RefusalCode,
 ) {

@@ -164,7 +164,7 @@ test "the stated expiry is never later than the real one" (place: Place, ms: Exp
 
 fn always_at(take offset: zone.Offset) -> Zone { Zone.from_changes(offset, []) }
 
-test "nor is it whatever offset TZ gives to a name that the homeowner can read" {
+test "the stated expiry is never late, whatever offset TZ gives to a name that's well known" {
   var names = known_offsets().map(known => known.name)
   names.extend(["est", "-05", "+05", "+0530", "-0330", "UTC-05"])
   for name in names {
@@ -175,7 +175,7 @@ test "nor is it whatever offset TZ gives to a name that the homeowner can read" 
   }
 }
 
-test "nor is it in the hours around a change of the clocks" {
+test "the stated expiry is never late in the hours around a change of the clocks" {
   local = each(Place.all).zone()
   var change = moment("2027-01-01T00:00:00Z")
   for _ in 0..4 {
@@ -189,7 +189,7 @@ test "nor is it in the hours around a change of the clocks" {
 
 type SecondsFromMidnight = Int where -120 <= it <= 120
 
-test "nor around any midnight, local or in UTC" (
+test "the stated expiry is never late, nor 12:00 AM, around any midnight, local or in UTC" (
   place: Place,
   ms: ExpiryMs,
   seconds: SecondsFromMidnight,
@@ -200,7 +200,7 @@ test "nor around any midnight, local or in UTC" (
   }
 }
 
-test "nor on the last day that a date can be written for" {
+test "the stated expiry is never late on the last day that a date can be written for" {
   check_stated(moment("9999-12-31T00:00:30Z") + 1h * each(0..24), each(Place.all).zone())
 }
 

@@ -17,7 +17,7 @@ test "each SKU is asked for once, for its sum, in order of first mention" {
   ]
 }
 
-test "a sum that's too large to count is refused" {
+test "an order whose sum for a SKU is too large to count is refused" {
   expect items_with([("SYN-10", Int.max_value() - 3)])[1].quantity == Int.max_value()
   expect items_with([("SYN-10", Int.max_value() - 2)]) fails TooLarge {}
 }

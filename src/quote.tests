@@ -29,7 +29,7 @@ test "a hold that leaves out an item, holds too few or has two prices can't be q
   expect price_sample(items => items.push(HeldItem { ..items[0], unit_price: 50 })) fails NotHeld(_)
 }
 
-test "nor can one with no quantity, no price or a price of 0" {
+test "a hold whose item has no quantity, no price or a price of 0 can't be quoted" {
   rolls = each(
     HeldItem { sku: "SYN-10", quantity: none, unit_price: 112.99 },
     HeldItem { sku: "SYN-10", quantity: 3, unit_price: each(none, 0) },

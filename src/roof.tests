@@ -11,7 +11,7 @@ test "an exact number of bundles isn't rounded up, and a sliver more is" {
   expect plain(0.01, 0).bundles() == 1
 }
 
-test "the largest area doesn't overflow" {
+test "the bundles for the largest plane don't overflow" {
   largest = Plane { ..plain(SquareFeet.units(Int.max_value()), 24), hips: true, dormers: true }
   expect largest.bundles() == 7_424_777_596_179_948
 }

@@ -62,18 +62,18 @@ test "any order is written as README.md shows, on every try" (order: List<Item>,
   }
 }
 
-test "a hold can be granted with a 200 too" {
+test "a hold can be granted with a 200, as well as a 201" {
   reply = response_steps(5, 200, hold_json(sample_hold(friday)))
   expect ask([reply]).outcome == :held(sample_hold(friday))
 }
 
-test "a refusal is final, and has the supplier's reason" {
+test "a refusal of a hold is final, and has the supplier's reason" {
   expect ask([response_steps(5, 422, `{"reason":"out of stock"}`)]).outcome
     == :failed(:refused("out of stock"))
   expect ask([response_steps(5, 422, "<html>")]).outcome == :failed(:refused("it gave no reason"))
 }
 
-test "any reason that isn't blank is passed on" (reason: Text) {
+test "any reason for refusing a hold is passed on, unless it's blank" (reason: Text) {
   expected = if reason.is_blank() { "it gave no reason" } else { reason.trim() }
   reply = response_steps(5, 422, json.object().put("reason", reason).finish())
   expect ask([reply]).outcome is :failed(:refused(given)) and given.trim() == expected
@@ -84,7 +84,7 @@ fn setback() -> List<Step> {
   each(response_steps(5, each(429, 502, 503, 504), ""), grant(11_000), [Step { action: :reset }])
 }
 
-test "a busy, slow or dropped call is made again with the same key" {
+test "a busy, slow or dropped call for a hold is made again with the same key" {
   exchange = ask([setback(), grant(5)])
   expect exchange.outcome == :held(sample_hold(friday))
   expect exchange.requests[0].contains("idempotency-key: ")
@@ -133,7 +133,7 @@ test "an expiry that could mean two times isn't guessed at" {
   expect expiry_read_from(written) is none
 }
 
-test "only a 200 or a 201 with a whole hold counts as one" {
+test "only a 200 or a 201 with a whole hold in it grants a hold" {
   good = hold_json(sample_hold(friday))
   reply = each(
     response_steps(5, each(202, 401, 500), good),
@@ -151,7 +151,7 @@ test "a price that's negative or has a fraction of a cent is no price" {
     and hold.items[0] == HeldItem { sku: "ARCH-SLATE", quantity: 72, unit_price: none }
 }
 
-test "a 0 is reported, whatever else is wrong with the hold" {
+test "a price of 0 is reported, whatever else is wrong with the hold" {
   free_rolls = HeldItem { sku: "SYN-10", quantity: each(2, 3), unit_price: 0 }
   other = each(
     HeldItem { sku: "ARCH-SLATE", quantity: 71, unit_price: 38.45 },
@@ -204,7 +204,7 @@ fn Trouble.result(self, status: Status) -> web.SendResult {
   }
 }
 
-test "any failure is given with its status, a 401 with SUPPLIER_TOKEN, and none with a function" (
+test "a supplier's failure gives its status, SUPPLIER_TOKEN for a 401, and no function's name" (
   trouble: Trouble,
   drawn: Status,
 ) {

@@ -69,7 +69,7 @@ test "a SKU that's listed again as sold out is named" {
 
 const no_offset = "2038-07-05T23:00:00"
 
-test "with the usual items, an expiry with no offset ends with 3" {
+test "a hold whose only fault is an expiry with no offset ends with 3" {
   with_tool(() => {
     reply_with(hold_json(expires_at: no_offset))
     expect refusal_by_both(3).contains("expires_at")
@@ -126,7 +126,7 @@ test "a held price of one cent is quoted" {
 
 // ## Items that the job didn't ask for
 
-test "a 0 on an item that the job didn't ask for doesn't matter" {
+test "a price of 0 on an item that the job didn't ask for doesn't stop the quote" {
   with_tool(() => {
     reply_with(hold_json(items: listings_of(sample_hold()) + [listing_json("DELIVERY", "1", "0")]))
     expect sent_quote().total == "$7,559.37"
@@ -278,7 +278,7 @@ table Unreadable | right: Str   | wrong: Str | field: Str {
   id_is_a_number | `"H-1042"`   | "1042"     | "id"
 }
 
-test "a 0 is named first, then an unreadable id or expiry, and then any SKU that isn't held" (
+test "a price of 0 is named first, then an unreadable id or expiry, then any SKU that isn't held" (
   shingles: Listed,
   rolls: Listed,
   unreadable: Unreadable?,

@@ -6,7 +6,8 @@ import server/mail
 import ./company { Company }
 import ./hold { Hold }
 import ./job { Job }
-import ./letter { LocalZone }
+import ./letter
+import ./local_time { LocalZone }
 import ./order { order_for }
 import ./quote { Quote }
 import ./supplier { Supplier }

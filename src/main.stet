@@ -15,7 +15,8 @@ import server/mail
 import ./company { Company }
 import ./issuer { Issuer, Unsent }
 import ./job { Job }
-import ./letter { LocalZone }
+import ./letter
+import ./local_time { LocalZone, time_text }
 import ./order
 import ./quote
 import ./supplier { HoldFailure, Supplier }
@@ -204,7 +205,7 @@ fn explain_unsent(unsent: Unsent, local: LocalZone) -> Failure {
   match unsent.why {
     :expired => not_sent(
       :no_valid_hold,
-      "hold {id} has expired or is about to, on {letter.time_text(unsent.hold.expires_at, local)}",
+      "hold {id} has expired or is about to, on {time_text(unsent.hold.expires_at, local)}",
     )
     :not_sent(reason) =>
       not_sent(:service_failed, "hold {id} was placed, but the email failed: {reason}")
@@ -278,7 +279,7 @@ fn send_quote(job_file: cli.File, company_file: cli.File) {
   relay = configured_relay() catch bad { fail explain_setting(bad) }
 
   sent = explained(issuer.local, () => issuer.issue(job, relay))
-  expiry = letter.time_text(sent.hold.expires_at, issuer.local)
+  expiry = time_text(sent.hold.expires_at, issuer.local)
   summary = """
     Sent a quote for {letter.dollars(sent.total)} to {job.homeowner.email}.
     Hold {sent.hold.id} expires on {expiry}.

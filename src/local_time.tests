@@ -1,5 +1,3 @@
-import time
-
 // Each is a value that TZ could have.
 table Place          | rule: Str {
   chicago            | "CST6CDT,M3.2.0,M11.1.0"
@@ -147,6 +145,11 @@ test "a local time that would mislead is stated in UTC" {
   sydney = Place.one_name.zone()
   expect stated_in("2027-04-03T14:59:00Z", sydney) == "Sunday, April 4, 2027 at 1:59 AM AET"
   expect stated_in("2027-04-03T15:30:00Z", sydney) == "Saturday, April 3, 2027 at 3:30 PM UTC"
+}
+
+test "a time whose local date would be before the year 0 is stated in UTC, to its own minute" {
+  expect stated_in("0000-01-01T00:01:00Z", Place.chicago.zone())
+    == "Saturday, January 1, 0000 at 12:01 AM UTC"
 }
 
 test "a time that isn't Eastern isn't called EST" {

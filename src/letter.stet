@@ -2,11 +2,9 @@
 import smtp
 import ./job { Contact, Job }
 import ./local_time { LocalZone, time_text }
-import ./money { Price, Usd }
+import ./money { Price, Usd, dollars }
 import ./quote { ChargeLine, MaterialLine, Quote }
 import ./takeoff
-
-pub fn dollars(amount: Usd) -> Text { "${amount.text().with_commas()}" }
 
 fn mailbox(contact: Contact) -> smtp.Mailbox {
   address = smtp.Address.parse(contact.email) else panic("an Email is a valid address")
@@ -26,7 +24,7 @@ fn material_row(line: MaterialLine) -> Row {
     :accessory(given) => (given, count.with_commas())
   }
 
-  label = "{name} ({line.material.sku}): {quantity} at {dollars(line.unit_price)} ="
+  label = "{name} ({line.material.sku}): {quantity} at {dollars(line.unit_price.units)} ="
   Row { label, amount: line.amount }
 }
 
@@ -34,7 +32,7 @@ fn squares_row(name: Str, bundles: Int, per_square: Price, amount: Usd) -> Row {
   claim result.amount == amount
 
   unit = if bundles <= 3 { "square" } else { "squares" }
-  label = "{name}: {takeoff.squares_text(bundles)} {unit} at {dollars(per_square)} ="
+  label = "{name}: {takeoff.squares_text(bundles)} {unit} at {dollars(per_square.units)} ="
   Row { label, amount }
 }
 
@@ -73,17 +71,13 @@ fn rows(quote: Quote) -> List<Row> {
 
 // The rows aren't set in columns, since most mail programs use a proportional font.
 fn listing(quote: Quote) -> Text {
-  rows(quote).map(row => "{row.label} {dollars(row.amount)}").join("\n")
-}
-
-fn dollars_from_cents(cents: i128) -> Text {
-  "${(cents / 100).text().with_commas()}.{Int(cents % 100).zero_pad(2)}"
+  rows(quote).map(row => "{row.label} {dollars(row.amount.units)}").join("\n")
 }
 
 // It begins with the blank line that sets it apart, and is empty if nothing was saved.
 fn saving_paragraph(quote: Quote) -> Text {
   claim if quote.cents_saved() >= 1 {
-    result.contains(" saves you {dollars_from_cents(quote.cents_saved())} on materials.")
+    result.contains(" saves you {dollars(quote.cents_saved())} on materials.")
   } else {
     result == ""
   }
@@ -91,8 +85,7 @@ fn saving_paragraph(quote: Quote) -> Text {
   saved = quote.cents_saved()
   if saved == 0 { return "" }
 
-  amount = dollars_from_cents(saved)
-  "\nThese prices include your discount, which saves you {amount} on materials.\n"
+  "\nThese prices include your discount, which saves you {dollars(saved)} on materials.\n"
 }
 
 fn body(quote: Quote, job: Job, sender: Contact, local: LocalZone) -> Text {
@@ -106,7 +99,7 @@ fn body(quote: Quote, job: Job, sender: Contact, local: LocalZone) -> Text {
 
     {listing(quote)}
 
-    Total: {dollars(quote.total)}
+    Total: {dollars(quote.total.units)}
     {saving_paragraph(quote)}
     A square is 100 square feet of roof. The quantities allow for slope and waste.
 
@@ -131,12 +124,14 @@ pub fn compose(quote: Quote, job: Job, sender: Contact, local: LocalZone) -> smt
 
   // It states the quote's lines, their total and its hold's expiry, and has no other version to
   // show instead.
-  claim result.text.contains("\n\n{listing(quote)}\n\nTotal: {dollars(quote.total)}\n")
+  claim result.text.contains("\n\n{listing(quote)}\n\nTotal: {dollars(quote.total.units)}\n")
   claim result.text.contains("expire on {time_text(quote.hold.expires_at, local)}.\n")
   claim result.html is none
 
   // Any saving comes just after the total.
-  claim result.text.contains("Total: {dollars(quote.total)}\n{saving_paragraph(quote)}\nA square")
+  claim result.text.contains(
+    "Total: {dollars(quote.total.units)}\n{saving_paragraph(quote)}\nA square"
+  )
 
   smtp.Mail {
     sender: mailbox(sender),

@@ -70,10 +70,6 @@ test "a tax that rounds to 0 has no line" {
   expect letter_for(Job { ..porch, tax_percent: 0.001 }).text == letter_for(porch).text
 }
 
-test "a saving is written like any other amount" (amount: Price) {
-  expect dollars_from_cents(amount.units) == dollars(amount)
-}
-
 test "accents in the headers are encoded" {
   message = written(letter_for(sample_job()))
   expect message.is_ascii()

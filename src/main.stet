@@ -17,6 +17,7 @@ import ./issuer { Issuer, Unsent }
 import ./job { Job }
 import ./letter
 import ./local_time { LocalZone, time_text }
+import ./money { dollars }
 import ./order
 import ./quote
 import ./supplier { HoldFailure, Supplier }
@@ -258,7 +259,7 @@ fn preview_quote(job_file: cli.File, company_file: cli.File) {
       and priced.hold == hold
       and checked == hold
       and io.printed()
-        == "{message.text}\nNot sent. The materials cost you {letter.dollars(priced.cost())}.\n".bytes
+        == "{message.text}\nNot sent. The materials cost you {dollars(priced.cost().units)}.\n".bytes
   }
 
   job = read_json<Job>(job_file)
@@ -266,7 +267,7 @@ fn preview_quote(job_file: cli.File, company_file: cli.File) {
   issuer = configured_issuer(company) catch bad { fail explain_setting(bad) }
 
   draft = explained(issuer.local, () => issuer.preview(job))
-  cost = letter.dollars(draft.quote.cost())
+  cost = dollars(draft.quote.cost().units)
   Console.print("{draft.message.text}\nNot sent. The materials cost you {cost}.")
   warn_if_limited(draft.quote)
 }
@@ -281,7 +282,7 @@ fn send_quote(job_file: cli.File, company_file: cli.File) {
   sent = explained(issuer.local, () => issuer.issue(job, relay))
   expiry = time_text(sent.hold.expires_at, issuer.local)
   summary = """
-    Sent a quote for {letter.dollars(sent.total)} to {job.homeowner.email}.
+    Sent a quote for {dollars(sent.total.units)} to {job.homeowner.email}.
     Hold {sent.hold.id} expires on {expiry}.
     """
 

@@ -4,12 +4,11 @@ import sim
 import server/scenarios { Peers }
 import ../hold { HeldItem }
 import ../job { Positive }
-import ../letter
 import ../main {
   FakeSupplier, now, refusal, refusal_by_both, reply_with, run_preview, sent_quote, with_tool,
   with_whole_job,
 }
-import ../money { Price, Usd }
+import ../money { Price, Usd, dollars }
 import ../samples { hold_json, listing_json, listings_of, sample_hold, whole_hold }
 
 with scenarios, Peers = FakeSupplier {}
@@ -207,7 +206,7 @@ test "a hold that has enough of each SKU, at whole cents, is quoted whatever els
     .filter(item => not item.contains(`"ARCH-SLATE"`) and not item.contains(`"SYN-10"`))
   items.insert(Sim.below(items.size + 1), shingles.json("ARCH-SLATE", 72))
   items.insert(Sim.below(items.size + 1), rolls.json("SYN-10", 3))
-  cost = letter.dollars(Usd.units(72 * shingles.cents + 3 * rolls.cents))
+  cost = dollars(72 * shingles.cents + 3 * rolls.cents)
   with_tool(() => {
     reply_with(hold_json(items: items))
     run = run_preview()

@@ -6,8 +6,10 @@ import ./money { Price }
 pub data Item is Json { sku: Line, quantity: Positive }
 
 // A quantity or a price is none if the supplier didn't give one that could be used.
-pub data HeldItem is Json { sku: Line, quantity: Positive?, unit_price: Price? }
-pub data Hold is Json { id: Line, expires_at: Moment, items: List<HeldItem> }
+pub data HeldItem { sku: Line, quantity: Positive?, unit_price: Price? }
+
+// reply.stet builds this from the supplier's reply, with just the items that were asked for.
+pub data Hold { id: Line, expires_at: Moment, items: List<HeldItem> }
 
 // The hold lists the SKU just once, and holds at least that many.
 pub spec fn Hold.covers(self, sku: Str, quantity: Int) -> Bool {
@@ -43,6 +45,9 @@ pub fn PriceList.price_of(self, item: Item) -> Price? {
   [held] = listed else return none
   quantity = try held.quantity
   price = try held.unit_price
+
+  // `read_hold` has already refused a 0, so that it's named before any other fault. But any code
+  // can make a Hold, so this is the check that proves that no material is quoted at $0.00.
   if quantity >= item.quantity and price > 0 { price } else { none }
 }
 

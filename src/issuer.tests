@@ -6,6 +6,7 @@ import settings
 import test_peers { Step, response_steps, send, with_peers }
 import web
 import zone { Zone }
+import ./reply { HoldFailure }
 import ./samples { hold_json, names_code, sample_company, sample_hold, sample_job }
 
 with fake_net, Http = client.new_pool(quiet: true)
@@ -76,7 +77,7 @@ fn issue_sample() -> Outcome {
   _ = issuer.issue(sample_job(), relay) catch e {
     return match e {
       Unsent(unsent) => :unsent(unsent.why)
-      supplier.HoldFailure(_) => :no_hold
+      HoldFailure(_) => :no_hold
       else => panic("the sample can be priced")
     }
   }

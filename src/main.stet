@@ -20,7 +20,8 @@ import ./local_time { LocalZone, time_text }
 import ./money { dollars }
 import ./order
 import ./quote
-import ./supplier { HoldFailure, Supplier }
+import ./reply { HoldFailure }
+import ./supplier { Supplier }
 import ./takeoff
 
 // The only email is the letter for a quote, and that quote has the hold that the supplier placed.

@@ -7,7 +7,8 @@ import ./hold { HeldItem, Hold, Item }
 import ./job { Line, Positive }
 import ./money { Price }
 
-pub data NoPrice { sku: Line }
+// After `unconfirmed`, the supplier may have placed a hold that we know nothing of.
+pub type HoldFailure = refused(reason: Text) | no_price(sku: Line) | unconfirmed(reason: Text)
 
 // These stand in for the JSON library's messages, which have advice for programmers.
 pub table Unreadable | fault: Str {
@@ -16,6 +17,8 @@ pub table Unreadable | fault: Str {
   expiry             | "its expires_at isn't one date and time with an offset from UTC"
 }
 
+// The reply is decoded in two halves, so that a fault in one doesn't hide a fault in the other. The
+// items stay as raw text, since decoding them as a list would fail on any one that's odd.
 data Terms is Json { id: Line, expires_at: Moment }
 data Listings is Json { items: json.RawJson }
 
@@ -31,18 +34,20 @@ fn only_value(item: json.Node, name: Str) -> json.Node? {
   value
 }
 
-fn quantity_of(item: json.Node) -> Positive? {
+fn listed_quantity(item: json.Node) -> Positive? {
   value = try only_value(item, "quantity")
   value.decimal(1, Int.max_value(), places: 0) catch _ { none }
 }
 
-fn price_of(item: json.Node) -> Price? {
+fn listed_price(item: json.Node) -> Price? {
   value = try only_value(item, "unit_price")
   value.decode<Price>() catch _ { none }
 }
 
 // Leaves out each item that doesn't name one of the SKUs that were asked for.
 fn held_items(listings: Listings, asked: [Item]) -> List<HeldItem> {
+  // The raw text has to be parsed to be read. By default that would refuse the whole list if any
+  // item repeated a field or was nested over 100 deep, even in a part that the job doesn't need.
   options = json.Options { allow_duplicates: true, keep_deeper_raw: true }
   listed = json.parse_with(listings.items.text(), options)
   skus = Set.of(asked.map(item => item.sku))
@@ -57,7 +62,7 @@ fn held_items(listings: Listings, asked: [Item]) -> List<HeldItem> {
       // With several SKUs, there's no telling which one the quantity and the price are for.
       held.push(
         if named.size == 1 {
-          HeldItem { sku, quantity: quantity_of(item), unit_price: price_of(item) }
+          HeldItem { sku, quantity: listed_quantity(item), unit_price: listed_price(item) }
         } else {
           HeldItem { sku, quantity: none, unit_price: none }
         }
@@ -85,7 +90,7 @@ pub fn read_hold(response: web.Response, asked: [Item]) -> Hold {
 
   // The items come first, so that a 0 is reported whatever else is wrong with the hold.
   items = held_items(response.parse_json<Listings>(), asked) catch _ { fail Unreadable.items }
-  if first_unpriced(asked, items) is some(item) { fail NoPrice { sku: item.sku } }
+  if first_unpriced(asked, items) is some(item) { fail HoldFailure.no_price(item.sku) }
 
   Terms { id, expires_at } = response.parse_json<Terms>() catch e {
     fail if error.field_of(e) == "id" { Unreadable.id } else { Unreadable.expiry }

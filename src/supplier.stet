@@ -3,8 +3,8 @@ import json { Json }
 import uuid
 import web
 import ./hold { Hold, Item }
-import ./job { Line, Positive }
-import ./reply { NoPrice, Unreadable, read_hold }
+import ./job { Positive }
+import ./reply { HoldFailure, Unreadable, read_hold }
 
 pub type Supplier { api: web.Client }
 
@@ -13,9 +13,6 @@ pub fn Supplier.new(api: web.Client) -> Supplier {
   retry = web.Retry { max_attempts: 3, keep_last_response: true }
   Supplier { api: web.Client { ..api, timeout: 10s, retry } }
 }
-
-// After `unconfirmed`, the supplier may have placed a hold that we know nothing of.
-pub type HoldFailure = refused(reason: Text) | no_price(sku: Line) | unconfirmed(reason: Text)
 
 data HoldRequest is Json { items: List<Item>, days: Positive }
 data Refusal is Json { reason: Text } where not reason.is_blank()
@@ -51,11 +48,8 @@ pub fn Supplier.place_hold(self, items: List<Item>, days: Positive) -> Hold {
   sent = @api.send("/holds", call)
   :response(response) = sent else fail HoldFailure.unconfirmed(explain(sent))
   match response.status {
-    200 | 201 => read_hold(response, items) catch e {
-      fail match e {
-        NoPrice(unpriced) => HoldFailure.no_price(unpriced.sku)
-        Unreadable(part) => HoldFailure.unconfirmed(answered(response.status, but: part.fault))
-      }
+    200 | 201 => read_hold(response, items) catch Unreadable(part) {
+      fail HoldFailure.unconfirmed(answered(response.status, but: part.fault))
     }
     422 => {
       refusal = json.try_decode<Refusal>(response.body.utf8_lossy())

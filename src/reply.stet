@@ -46,8 +46,8 @@ fn listed_price(item: json.Node) -> Price? {
 
 // Leaves out each item that doesn't name one of the SKUs that were asked for.
 fn held_items(listings: Listings, asked: [Item]) -> List<HeldItem> {
-  // The raw text has to be parsed to be read. By default that would refuse the whole list if any
-  // item repeated a field or was nested over 100 deep, even in a part that the job doesn't need.
+  // The raw text has to be parsed to be read. Without these options, an item that repeats a field
+  // or is nested over 100 deep would spoil the whole list, even if the job doesn't need it.
   options = json.Options { allow_duplicates: true, keep_deeper_raw: true }
   listed = json.parse_with(listings.items.text(), options)
   skus = Set.of(asked.map(item => item.sku))
@@ -83,9 +83,14 @@ fn first_unpriced(asked: [Item], items: [HeldItem]) -> Item? {
 }
 
 pub fn read_hold(response: web.Response, asked: [Item]) -> Hold {
+  // Each part of the hold is just what was read from this response.
   claim if succeeds {
     terms = response.parse_json<Terms>()
     result.id == terms.id and result.expires_at == terms.expires_at
+  }
+
+  claim if succeeds {
+    result.items == held_items(response.parse_json<Listings>(), asked)
   }
 
   // The items come first, so that a 0 is reported whatever else is wrong with the hold.

@@ -31,7 +31,8 @@ pub fn Supplier.place_hold(self, items: List<Item>, days: Positive) -> Hold {
   claim before web.Client.send(_, path, _) { path == "/holds" }
   claim never uses network except [web.Client.send]
 
-  // A hold is only ever what the supplier's server sent as it granted one.
+  // A hold is only ever what the supplier's server sent as it granted one. The claims on
+  // `read_hold` tie its id, expiry and items to that reply.
   claim if succeeds {
     last web.Client.send returned :response(granted)
       and granted.status is 200 | 201

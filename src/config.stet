@@ -7,19 +7,16 @@ import server/mail
 import ./local_time { LocalZone }
 import ./supplier { Supplier }
 
-// The libraries' own messages are for programmers, so each refusal of a setting has one of these.
-// They're fixed texts, which can't show the token or the password.
-pub table BadSetting | message: Str {
-  supplier_url       | "SUPPLIER_URL has to be the supplier's server, as https://HOST or https://HOST:PORT, in ASCII, with no spaces, login or #, and no . or .. in its path"
-  remote_http        | "SUPPLIER_URL has to be https, unless the supplier's server is on this machine"
-  supplier_token     | "SUPPLIER_TOKEN has to be the supplier's bearer token alone, without \"Bearer\", spaces around it or control characters, and at most 16,384 bytes of UTF-8"
-  smtp               | "SMTP has to be the mail relay, as HOST:PORT, with no spaces"
-  smtp_tls           | "SMTP_TLS has to be unset, or off for a relay on this machine that has no TLS"
-  remote_without_tls | "SMTP_TLS can't be off, since a relay without TLS has to be on this machine. Unset it, or set SMTP to localhost:PORT"
-  smtp_login         | "SMTP_LOGIN has to be user:password@HOST, where HOST is the host in SMTP, without its port"
-  login_without_tls  | "SMTP_LOGIN can't be sent to a relay without TLS. Unset SMTP_TLS, or unset SMTP_LOGIN if the relay needs no login"
-  time_zone          | "TZ has to be a time zone that this machine has, such as America/Chicago"
-}
+pub type BadSetting =
+  | supplier_url
+  | remote_http
+  | supplier_token
+  | smtp
+  | smtp_tls
+  | remote_without_tls
+  | smtp_login
+  | login_without_tls
+  | time_zone
 
 pub fn configured_supplier() -> Supplier fails BadSetting {
   // The address is checked by itself first, so that only the token can be at fault after that.

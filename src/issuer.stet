@@ -16,8 +16,9 @@ pub type Issuer { pub company: Company, pub supplier: Supplier, pub local: Local
 
 pub type SendFailure = expired | not_sent(reason: Text) | perhaps_sent(reason: Text)
 
-// A quote whose hold was placed, but which may not have gone out.
-pub data Unsent { hold: Hold, why: SendFailure }
+// A quote whose hold was placed, but which may not have gone out. `local` is for stating its
+// expiry.
+pub data Unsent { hold: Hold, why: SendFailure, local: LocalZone }
 
 // A claim in main.stet keeps the whole attempt inside the hold's sending margin.
 const mail_options = mail.Options { command_timeout: 2m, stall_timeout: 30s, timeout: 15m }
@@ -81,13 +82,19 @@ fn Issuer.draft(self, job: Job) -> Draft {
 
 pub fn Issuer.issue(self, job: Job, relay: mail.Relay) -> Quote {
   Draft { quote: priced, message } = @draft(job)
-  send_while_held(relay, message, priced.hold) catch why { fail Unsent { hold: priced.hold, why } }
+  send_while_held(relay, message, priced.hold) catch why {
+    fail Unsent { hold: priced.hold, why, local: @local }
+  }
+
   priced
 }
 
 // Fails wherever `issue` would before it calls the relay.
 pub fn Issuer.preview(self, job: Job) -> Draft {
   draft = @draft(job)
-  if not is_still_held(draft.quote.hold) { fail Unsent { hold: draft.quote.hold, why: :expired } }
+  if not is_still_held(draft.quote.hold) {
+    fail Unsent { hold: draft.quote.hold, why: :expired, local: @local }
+  }
+
   draft
 }

@@ -11,15 +11,15 @@ import settings
 import system
 import server/mail
 import ./company { Company }
-import ./config { BadSetting, configured_relay, configured_supplier, configured_zone }
-import ./issuer { Issuer, Unsent }
+import ./config { configured_relay, configured_supplier, configured_zone }
+import ./failure { BadFile, explained }
+import ./issuer { Issuer }
 import ./job { Job }
 import ./letter
-import ./local_time { LocalZone, time_text }
+import ./local_time { time_text }
 import ./money { dollars }
 import ./order
 import ./quote
-import ./reply { HoldFailure }
 import ./supplier { Supplier }
 import ./takeoff
 
@@ -99,87 +99,21 @@ data QuoteOptions {
 Options is cli.Cli { command as "COMMAND" }
 QuoteOptions is cli.Cli { company as "--company FILE" }
 
-// The ways that a run can fail.
-table Problem    | exit_code: u8 {
-  no_valid_hold  | 1
-  bad_input      | 2
-  service_failed | 3
-  perhaps_sent   | 4
-}
-
-data Failure { problem: Problem, message: Text }
-
-fn too_large() -> Failure {
-  Failure { problem: :bad_input, message: "the job is too large to work out" }
-}
-
 // An unknown field is refused, since a misspelled "valleys" would leave the roofer short.
 fn read_json<T: Json + Owned>(file: cli.File) -> T {
-  contents = io.read(file.path()) catch e { fail Failure { problem: :bad_input, message: "{e}" } }
-  json.decode_strict<T>(contents) catch e {
-    fail Failure { problem: :bad_input, message: "{file.path()}: {e}" }
-  }
+  contents = io.read(file.path()) catch e { fail BadFile { reason: "{e}" } }
+  json.decode_strict<T>(contents) catch e { fail BadFile { reason: "{file.path()}: {e}" } }
 }
 
 fn print_takeoff(job_file: cli.File) {
+  Console.print(takeoff.report(read_json<Job>(job_file)).trim_end())
+}
+
+// Reads the files and the settings that `preview` and `send` both need.
+fn prepare(job_file: cli.File, company_file: cli.File) -> (Job, Issuer) {
   job = read_json<Job>(job_file)
-  report = takeoff.report(job) catch takeoff.TooLarge {} { fail too_large() }
-  Console.print(report.trim_end())
-}
-
-fn configured_issuer(company: Company) -> Issuer fails BadSetting {
-  Issuer { company, supplier: configured_supplier(), local: configured_zone() }
-}
-
-fn explain_setting(bad: BadSetting) -> Failure {
-  Failure { problem: :bad_input, message: bad.message }
-}
-
-fn not_sent(problem: Problem, why: Str) -> Failure {
-  Failure { problem, message: "the quote wasn't sent: {why}" }
-}
-
-fn explain_hold_failure(failure: HoldFailure) -> Failure {
-  match failure {
-    :refused(reason) => not_sent(:no_valid_hold, "the supplier refused a hold: {reason}")
-    :no_price(sku) => not_sent(:no_valid_hold, "the supplier gave no price for {sku}")
-    :unconfirmed(reason) =>
-      not_sent(:service_failed, "the supplier didn't confirm a hold: {reason}")
-  }
-}
-
-fn explain_unsent(unsent: Unsent, local: LocalZone) -> Failure {
-  id = unsent.hold.id
-  match unsent.why {
-    :expired => not_sent(
-      :no_valid_hold,
-      "hold {id} has expired or is about to, on {time_text(unsent.hold.expires_at, local)}",
-    )
-    :not_sent(reason) =>
-      not_sent(:service_failed, "hold {id} was placed, but the email failed: {reason}")
-    :perhaps_sent(reason) => Failure {
-      problem: :perhaps_sent,
-      message: "the quote for hold {id} may have been sent, so check before you send another: {reason}",
-    }
-  }
-}
-
-// Runs a step of the issuer's, so that `preview` and `send` explain its failures in the same way.
-fn explained<T>(
-  local: LocalZone,
-  step: fn() -> T fails takeoff.TooLarge | HoldFailure | quote.NotHeld | Unsent,
-) -> T {
-  step() catch e {
-    fail match e {
-      takeoff.TooLarge(_) => too_large()
-      HoldFailure(failure) => explain_hold_failure(failure)
-      quote.NotHeld(missing) => not_sent(
-        :no_valid_hold,
-        "the supplier's hold doesn't give one price for {missing.item.quantity} of {missing.item.sku}",
-      )
-      Unsent(unsent) => explain_unsent(unsent, local)
-    }
-  }
+  company = read_json<Company>(company_file)
+  (job, Issuer { company, supplier: configured_supplier(), local: configured_zone() })
 }
 
 // Without this, the roofer might promise a discount that the quote doesn't give.
@@ -209,11 +143,8 @@ fn preview_quote(job_file: cli.File, company_file: cli.File) {
         == "{message.text}\nNot sent. The materials cost you {dollars(priced.cost().units)}.\n".bytes
   }
 
-  job = read_json<Job>(job_file)
-  company = read_json<Company>(company_file)
-  issuer = configured_issuer(company) catch bad { fail explain_setting(bad) }
-
-  draft = explained(issuer.local, () => issuer.preview(job))
+  (job, issuer) = prepare(job_file, company_file)
+  draft = issuer.preview(job)
   cost = dollars(draft.quote.cost().units)
   Console.print("{draft.message.text}\nNot sent. The materials cost you {cost}.")
   warn_if_limited(draft.quote)
@@ -221,12 +152,10 @@ fn preview_quote(job_file: cli.File, company_file: cli.File) {
 
 fn send_quote(job_file: cli.File, company_file: cli.File) {
   // Every file and setting is checked first, so that a mistake in one doesn't waste a hold.
-  job = read_json<Job>(job_file)
-  company = read_json<Company>(company_file)
-  issuer = configured_issuer(company) catch bad { fail explain_setting(bad) }
-  relay = configured_relay() catch bad { fail explain_setting(bad) }
+  (job, issuer) = prepare(job_file, company_file)
+  relay = configured_relay()
 
-  sent = explained(issuer.local, () => issuer.issue(job, relay))
+  sent = issuer.issue(job, relay)
   expiry = time_text(sent.hold.expires_at, issuer.local)
   summary = """
     Sent a quote for {dollars(sent.total.units)} to {job.homeowner.email}.
@@ -236,6 +165,17 @@ fn send_quote(job_file: cli.File, company_file: cli.File) {
   // The email has gone, so lost output mustn't make the run look like a failure.
   io.write_stdout("{summary}\n") catch e { io.print_error("roofquote: {e.unquoted()}\n{summary}") }
   warn_if_limited(sent)
+}
+
+fn run(command: Command) {
+  // The HTTP library would otherwise log each failure too, with advice for programmers.
+  with Http = client.new_pool(quiet: true) {
+    match command {
+      :measure(job_file) => print_takeoff(job_file)
+      :preview(job_file, preview) => preview_quote(job_file, preview.company)
+      :send(job_file, send) => send_quote(job_file, send.company)
+    }
+  }
 }
 
 spec fn was_accepted() -> Bool { last mail.try_send_smtp_if returned :done(_) }
@@ -258,16 +198,7 @@ fn main() -> u8 {
   }
 
   options = cli.read<Options>("roofquote") catch e { return cli.report(e) }
-  {
-    // The HTTP library would otherwise log each failure too, with advice for programmers.
-    with Http = client.new_pool(quiet: true) {
-      match options.command {
-        :measure(job_file) => print_takeoff(job_file)
-        :preview(job_file, preview) => preview_quote(job_file, preview.company)
-        :send(job_file, send) => send_quote(job_file, send.company)
-      }
-    }
-  } catch failure {
+  explained(() => run(options.command)) catch failure {
     return io.report(
       failure.problem.exit_code,
       "roofquote: {system.unquoted_line(failure.message)}",

@@ -1,0 +1,88 @@
+// What the roofer is told when a run fails, and the code that it ends with. The other modules fail
+// with the facts, and all the wording is here, since the libraries' own is often for programmers.
+import ./config { BadSetting }
+import ./issuer { Unsent }
+import ./local_time { time_text }
+import ./quote { NotHeld }
+import ./reply { HoldFailure }
+import ./takeoff { TooLarge }
+
+pub table Problem | exit_code: u8 {
+  no_valid_hold   | 1
+  bad_input       | 2
+  service_failed  | 3
+  perhaps_sent    | 4
+}
+
+pub data Failure { problem: Problem, message: Text }
+
+pub data BadFile { reason: Text }
+
+// Runs a command, and turns whatever it fails with into a Failure.
+pub fn explained(
+  command: fn() fails BadFile | BadSetting | TooLarge | HoldFailure | NotHeld | Unsent,
+) fails Failure {
+  command() catch e {
+    fail match e {
+      BadFile(bad) => bad_input(bad.reason)
+      BadSetting(bad) => bad_input(setting_needs(bad))
+      TooLarge(_) => bad_input("the job is too large to work out")
+      HoldFailure(failure) => explain_hold_failure(failure)
+      NotHeld(missing) => not_sent(
+        :no_valid_hold,
+        "the supplier's hold doesn't give one price for {missing.item.quantity} of {missing.item.sku}",
+      )
+      Unsent(unsent) => explain_unsent(unsent)
+    }
+  }
+}
+
+fn bad_input(message: Str) -> Failure { Failure { problem: :bad_input, message } }
+
+fn not_sent(problem: Problem, why: Str) -> Failure {
+  Failure { problem, message: "the quote wasn't sent: {why}" }
+}
+
+// ## Settings
+
+// These are fixed texts, which can't show the token or the password.
+table setting_needs(bad: BadSetting) -> Str {
+  :supplier_url       => "SUPPLIER_URL has to be the supplier's server, as https://HOST or https://HOST:PORT, in ASCII, with no spaces, login or #, and no . or .. in its path"
+  :remote_http        => "SUPPLIER_URL has to be https, unless the supplier's server is on this machine"
+  :supplier_token     => "SUPPLIER_TOKEN has to be the supplier's bearer token alone, without \"Bearer\", spaces around it or control characters, and at most 16,384 bytes of UTF-8"
+  :smtp               => "SMTP has to be the mail relay, as HOST:PORT, with no spaces"
+  :smtp_tls           => "SMTP_TLS has to be unset, or off for a relay on this machine that has no TLS"
+  :remote_without_tls => "SMTP_TLS can't be off, since a relay without TLS has to be on this machine. Unset it, or set SMTP to localhost:PORT"
+  :smtp_login         => "SMTP_LOGIN has to be user:password@HOST, where HOST is the host in SMTP, without its port"
+  :login_without_tls  => "SMTP_LOGIN can't be sent to a relay without TLS. Unset SMTP_TLS, or unset SMTP_LOGIN if the relay needs no login"
+  :time_zone          => "TZ has to be a time zone that this machine has, such as America/Chicago"
+}
+
+// ## The supplier
+
+fn explain_hold_failure(failure: HoldFailure) -> Failure {
+  match failure {
+    :refused(reason) => not_sent(:no_valid_hold, "the supplier refused a hold: {reason}")
+    :no_price(sku) => not_sent(:no_valid_hold, "the supplier gave no price for {sku}")
+    :unconfirmed(reason) =>
+      not_sent(:service_failed, "the supplier didn't confirm a hold: {reason}")
+  }
+}
+
+// ## The email
+
+fn explain_unsent(unsent: Unsent) -> Failure {
+  id = unsent.hold.id
+  match unsent.why {
+    :expired => not_sent(
+      :no_valid_hold,
+      "hold {id} has expired or is about to, on {time_text(unsent.hold.expires_at, unsent.local)}",
+    )
+    :not_sent(reason) =>
+      not_sent(:service_failed, "hold {id} was placed, but the email failed: {reason}")
+    :perhaps_sent(reason) => Failure {
+      problem: :perhaps_sent,
+      message: "the quote for hold {id} may have been sent, so check before you send another: {reason}",
+    }
+  }
+}

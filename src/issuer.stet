@@ -14,7 +14,7 @@ import ./supplier { Supplier }
 
 pub type Issuer { pub company: Company, pub supplier: Supplier, pub local: LocalZone }
 
-pub type SendFailure = expired | not_sent(reason: Text) | perhaps_sent(reason: Text)
+pub type SendFailure = expired | not_sent(error.Error) | perhaps_sent(error.Error)
 
 // A quote whose hold was placed, but which may not have gone out. `local` is for stating its
 // expiry.
@@ -27,18 +27,6 @@ fn is_still_held(hold: Hold) -> Bool {
   claim last Clock.now returned now and result == hold.has_time_to_send(now)
 
   hold.has_time_to_send(Clock.now())
-}
-
-// The library only says what happened in its message's first sentence, as in "the mail was refused
-// (550 5.1.1 at end_of_data)". Any more is advice for programmers, which may be in the parentheses.
-fn explain(failure: error.Error) -> Text {
-  var facts = failure.operator_message().cut_text(". ").0.replace("_", " ")
-  if facts.count("(") > facts.count(")") { facts.add(")") }
-  if facts.contains("(530 ") {
-    facts.add(". The relay may want a login, which SMTP_LOGIN sets")
-  }
-
-  facts
 }
 
 // A relay can be slow, so the hold is checked again just before the line that completes the email.
@@ -61,11 +49,11 @@ fn send_while_held(relay: mail.Relay, take message: smtp.Mail, hold: Hold) fails
 
   match verdict {
     :done(_) => {}
-    :outcome_unknown(e) => fail SendFailure.perhaps_sent(explain(e))
+    :outcome_unknown(e) => fail SendFailure.perhaps_sent(e)
     :give_up(e, _) | :retry(e) | :busy(e) => {
-      if not e.had_no_effect() { fail SendFailure.perhaps_sent(explain(e)) }
+      if not e.had_no_effect() { fail SendFailure.perhaps_sent(e) }
       if has_expired { fail SendFailure.expired }
-      fail SendFailure.not_sent(explain(e))
+      fail SendFailure.not_sent(e)
     }
   }
 }

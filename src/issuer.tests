@@ -6,6 +6,7 @@ import settings
 import test_peers { Step, response_steps, send, with_peers }
 import web
 import zone { Zone }
+import ./failure { relay_reason }
 import ./reply { HoldFailure }
 import ./samples { hold_json, names_code, sample_company, sample_hold, sample_job }
 
@@ -28,7 +29,8 @@ data Script {
   final_reply: Text? = "250 queued",  // With none, the relay hangs up.
 }
 
-type Outcome = sent | no_hold | unsent(SendFailure)
+// A reason is the relay's failure, as the roofer is told it.
+type Outcome = sent | no_hold | expired | not_sent(reason: Text) | perhaps_sent(reason: Text)
 
 // `arrivals` has the time at which the relay got each whole email.
 data Run { outcome: Outcome, was_relay_called: Bool, arrivals: List<Moment> }
@@ -76,7 +78,11 @@ fn issue_sample() -> Outcome {
   relay = mail.any_relay(address, start_tls: :never)
   _ = issuer.issue(sample_job(), relay) catch e {
     return match e {
-      Unsent(unsent) => :unsent(unsent.why)
+      Unsent(unsent) => match unsent.why {
+        :expired => :expired
+        :not_sent(cause) => :not_sent(relay_reason(cause))
+        :perhaps_sent(cause) => :perhaps_sent(relay_reason(cause))
+      }
       HoldFailure(_) => :no_hold
       else => panic("the sample can be priced")
     }
@@ -127,7 +133,7 @@ fn play(script: Script) -> Run {
   expect relay.arrivals.all(arrival => arrival < expires_at)
 
   outcome = played.result else panic("the run never ended")
-  if outcome is :unsent(:not_sent(reason) | :perhaps_sent(reason)) { expect not names_code(reason) }
+  if outcome is :not_sent(reason) | :perhaps_sent(reason) { expect not names_code(reason) }
   Run { outcome, was_relay_called, arrivals: relay.arrivals }
 }
 
@@ -143,7 +149,7 @@ test "without a hold, the relay is never called" {
 
 test "a hold that has expired, or has only 16 minutes left, isn't quoted" {
   run = play(Script { hold_lasts: each(-24h, 0s, 1m, 16m) })
-  expect run.outcome == :unsent(:expired) and not run.was_relay_called
+  expect run.outcome == :expired and not run.was_relay_called
 }
 
 test "a hold with just over 16 minutes left is quoted" {
@@ -152,7 +158,7 @@ test "a hold with just over 16 minutes left is quoted" {
 
 test "a hold that runs out while the relay is slow stops the email" {
   run = play(Script { hold_lasts: 20m, relay_delay_ms: 70_000 })
-  expect run.outcome == :unsent(:expired) and run.was_relay_called and run.arrivals.is_empty()
+  expect run.outcome == :expired and run.was_relay_called and run.arrivals.is_empty()
 }
 
 // The hold has little more than 16 minutes left, and the relay stops reading just before the
@@ -173,13 +179,13 @@ test "an email whose last line stalls briefly still goes" {
 
 test "an email whose last line stalls for long is given up before the hold expires" {
   run = stall_last_line(each(35_000, 70_000))
-  expect run.outcome is :unsent(:perhaps_sent(_)) and run.arrivals.is_empty()
+  expect run.outcome is :perhaps_sent(_) and run.arrivals.is_empty()
 }
 
 // The whole email fits in the network's buffers, so no write stalls, and the tool can't recall it.
 test "a relay that's slow to read doesn't get an email after its hold has expired" {
   run = play(Script { hold_lasts: 63s, read_pause_ms: 70_000 })
-  expect run.outcome == :unsent(:expired) and run.arrivals.is_empty()
+  expect run.outcome == :expired and run.arrivals.is_empty()
 }
 
 type HoldSeconds = Int where 0 <= it <= 1800
@@ -210,7 +216,7 @@ test "whatever the timing, the outcome says whether the email arrived" (
   relay_delay_ms: u16,
 ) {
   run = play(Script { hold_lasts: 8s * hold_seconds, hold_delay_ms, relay_delay_ms })
-  expect run.outcome is :sent | :unsent(:expired)
+  expect run.outcome is :sent | :expired
   expect run.arrivals.size == if run.outcome is :sent { 1 } else { 0 }
 }
 
@@ -219,14 +225,14 @@ test "an email that the relay refuses is reported as not sent" {
     Script { replies: [("RCPT", each("550 5.1.1 no such user", "450 try later"))] },
     Script { final_reply: each("554 that looks like spam", "451 try later") },
   )
-  expect play(script).outcome is :unsent(:not_sent(_))
+  expect play(script).outcome is :not_sent(_)
 }
 
 test "an email that the relay doesn't confirm may have been sent, and isn't sent again" {
   run = play(
     each(Script { final_reply: each(none, "nonsense") }, Script { final_delay_ms: 601_000 })
   )
-  expect run.outcome is :unsent(:perhaps_sent(_)) and run.arrivals.size == 1
+  expect run.outcome is :perhaps_sent(_) and run.arrivals.size == 1
 }
 
 test "an email that went in time is reported as sent, even if the relay is slow to take it" {
@@ -237,24 +243,24 @@ test "an email that went in time is reported as sent, even if the relay is slow 
 
 test "an email that the relay reads after the tool has stopped waiting may have been sent" {
   run = play(Script { read_pause_ms: 1_200_000 })
-  expect run.outcome is :unsent(:perhaps_sent(_)) and run.arrivals.size == 1
+  expect run.outcome is :perhaps_sent(_) and run.arrivals.size == 1
 }
 
 test "an email is given up after 15 minutes, even if no one reply is late" {
   run = play(Script { relay_delay_ms: 110_000, final_delay_ms: 300_000 })
-  expect run.outcome is :unsent(:perhaps_sent(_)) and run.arrivals.size == 1
+  expect run.outcome is :perhaps_sent(_) and run.arrivals.size == 1
 }
 
 test "a relay that wants a login is explained by SMTP_LOGIN" {
   run = play(Script { replies: [("MAIL", "530 5.7.0 Authentication required")] })
-  expect run.outcome is :unsent(:not_sent(reason))
+  expect run.outcome is :not_sent(reason)
     and reason.contains("530 5.7.0")
     and reason.contains("SMTP_LOGIN")
 }
 
 test "a refusal at EHLO has its code, and no advice that can't be followed" {
   expect play(Script { replies: [("EHLO", "421 try later")] }).outcome
-    == :unsent(:not_sent("the relay isn't accepting mail right now (421 at hello)"))
+    == :not_sent("the relay isn't accepting mail right now (421 at hello)")
 }
 
 type Stage = greeting | hello | sender | recipient | data | last_line
@@ -277,7 +283,7 @@ test "any refusal by the relay is given with its code, and a 530 with SMTP_LOGIN
   drawn: RefusalCode,
 ) {
   code = each(drawn, 530)
-  expect play(refusing_at(stage, "{code} no")).outcome is :unsent(:not_sent(reason))
+  expect play(refusing_at(stage, "{code} no")).outcome is :not_sent(reason)
     and reason.contains("{code}")
     and reason.contains("SMTP_LOGIN") == (code == 530)
 }

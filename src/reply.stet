@@ -8,14 +8,14 @@ import ./job { Line, Positive }
 import ./money { Price }
 
 // After `unconfirmed`, the supplier may have placed a hold that we know nothing of.
-pub type HoldFailure = refused(reason: Text) | no_price(sku: Line) | unconfirmed(reason: Text)
+pub type HoldFailure = refused(reason: Text?) | no_price(sku: Line) | unconfirmed(Unconfirmed)
 
-// These stand in for the JSON library's messages, which have advice for programmers.
-pub table Unreadable | fault: Str {
-  items              | "its reply isn't JSON with one list of items"
-  id                 | "its id isn't one line of text"
-  expiry             | "its expires_at isn't one date and time with an offset from UTC"
-}
+pub type Unconfirmed =
+  | no_response(web.SendResult)
+  | other_status(status: Int)
+  | unreadable(status: Int, part: HoldPart)
+
+pub type HoldPart = items | id | expiry
 
 // The reply is decoded in two halves, so that a fault in one doesn't hide a fault in the other. The
 // items stay as raw text, since decoding them as a list would fail on any one that's odd.
@@ -82,6 +82,10 @@ fn first_unpriced(asked: [Item], items: [HeldItem]) -> Item? {
   asked.first_where(item => unpriced.has(item.sku))
 }
 
+fn unreadable(response: web.Response, part: HoldPart) -> HoldFailure {
+  :unconfirmed(:unreadable(response.status, part))
+}
+
 pub fn read_hold(response: web.Response, asked: [Item]) -> Hold {
   // Each part of the hold is just what was read from this response.
   claim if succeeds {
@@ -94,11 +98,14 @@ pub fn read_hold(response: web.Response, asked: [Item]) -> Hold {
   }
 
   // The items come first, so that a 0 is reported whatever else is wrong with the hold.
-  items = held_items(response.parse_json<Listings>(), asked) catch _ { fail Unreadable.items }
+  items = held_items(response.parse_json<Listings>(), asked) catch _ {
+    fail unreadable(response, :items)
+  }
+
   if first_unpriced(asked, items) is some(item) { fail HoldFailure.no_price(item.sku) }
 
   Terms { id, expires_at } = response.parse_json<Terms>() catch e {
-    fail if error.field_of(e) == "id" { Unreadable.id } else { Unreadable.expiry }
+    fail unreadable(response, if error.field_of(e) == "id" { :id } else { :expiry })
   }
 
   Hold { id, expires_at, items }

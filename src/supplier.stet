@@ -4,7 +4,7 @@ import uuid
 import web
 import ./hold { Hold, Item }
 import ./job { Positive }
-import ./reply { HoldFailure, Unreadable, read_hold }
+import ./reply { HoldFailure, read_hold }
 
 pub type Supplier { api: web.Client }
 
@@ -47,36 +47,13 @@ pub fn Supplier.place_hold(self, items: List<Item>, days: Positive) -> Hold {
   call = web.Request { method: "POST", headers: [("idempotency-key", key)], body: :json(body) }
 
   sent = @api.send("/holds", call)
-  :response(response) = sent else fail HoldFailure.unconfirmed(explain(sent))
+  :response(response) = sent else fail HoldFailure.unconfirmed(:no_response(sent))
   match response.status {
-    200 | 201 => read_hold(response, items) catch Unreadable(part) {
-      fail HoldFailure.unconfirmed(answered(response.status, but: part.fault))
-    }
+    200 | 201 => read_hold(response, items)
     422 => {
       refusal = json.try_decode<Refusal>(response.body.utf8_lossy())
-      fail HoldFailure.refused(refusal?.reason.trim() else "it gave no reason")
+      fail HoldFailure.refused(refusal?.reason)
     }
-    else => fail HoldFailure.unconfirmed(answered(response.status))
-  }
-}
-
-fn answered(status: Int, but: Str? = none) -> Text {
-  var text = "it answered with status {status}"
-  if but is some(fault) { text.add(", but {fault}") }
-  if status == 401 { text.add(". Check SUPPLIER_TOKEN") }
-  text
-}
-
-// For these cases, the library's own words would send the roofer to options in the code.
-fn explain(sent: web.SendResult) -> Text {
-  match sent {
-    :too_large(status, _) => answered(status, but: "its reply is too large")
-    :truncated(status, :timed_out | :stalled | :out_of_time) =>
-      answered(status, but: "the rest of its reply didn't come in time")
-    :truncated(status, :unmarked_end) =>
-      answered(status, but: "its reply has no length, and may have broken off")
-    :truncated(status, _) => answered(status, but: "its reply broke off or is damaged")
-    :not_sent(:timed_out | :no_turn(_)) => "not sent, because time ran out before it could connect"
-    else => sent.describe()
+    else => fail HoldFailure.unconfirmed(:other_status(response.status))
   }
 }

@@ -2,6 +2,7 @@
 import client
 import fake_net
 import test_peers { Step, response_steps, with_peers }
+import ./failure { refusal_reason, unconfirmed_reason }
 import ./hold { HeldItem }
 import ./money { Usd }
 import ./order { order_for }
@@ -11,12 +12,24 @@ with fake_net, Http = client.new_pool(quiet: true)
 
 const friday = Moment.from_seconds(1_804_237_200)
 
-type Outcome = held(Hold) | failed(HoldFailure)
+// A reason is as the roofer is told it.
+type Outcome = held(Hold) | refused(reason: Text) | no_price(sku: Text) | unconfirmed(reason: Text)
+
 data Exchange { outcome: Outcome, requests: List<Text> }
+
+fn outcome_of(items: List<Item>, days: Positive) -> Outcome {
+  supplier = Supplier(web.Client { site: web.site("http://supplier:80") })
+  Outcome.held(supplier.place_hold(items, days)) catch e {
+    match e {
+      :refused(given) => :refused(refusal_reason(given))
+      :no_price(sku) => :no_price(sku)
+      :unconfirmed(why) => :unconfirmed(unconfirmed_reason(why))
+    }
+  }
+}
 
 // Asks for a hold from a supplier that answers each request with the next of these replies.
 fn ask_for(items: List<Item>, days: Positive, replies: [List<Step>]) -> Exchange {
-  supplier = Supplier(web.Client { site: web.site("http://supplier:80") })
   var requests = List<Text>()
   run = with_peers(
     5m,
@@ -26,7 +39,7 @@ fn ask_for(items: List<Item>, days: Positive, replies: [List<Step>]) -> Exchange
       requests.push(test_peers.read_http_message(edit received) else return [])
       replies[requests.size - 1]
     },
-    () => Outcome.held(supplier.place_hold(items, days)) catch e { Outcome.failed(e) },
+    () => outcome_of(items, days),
   )
   expect requests.size == replies.size
   Exchange { outcome: run.result else panic("the call never ended"), requests }
@@ -69,14 +82,14 @@ test "a hold can be granted with a 200, as well as a 201" {
 
 test "a refusal of a hold is final, and has the supplier's reason" {
   expect ask([response_steps(5, 422, `{"reason":"out of stock"}`)]).outcome
-    == :failed(:refused("out of stock"))
-  expect ask([response_steps(5, 422, "<html>")]).outcome == :failed(:refused("it gave no reason"))
+    == :refused("out of stock")
+  expect ask([response_steps(5, 422, "<html>")]).outcome == :refused("it gave no reason")
 }
 
 test "any reason for refusing a hold is passed on, unless it's blank" (reason: Text) {
   expected = if reason.is_blank() { "it gave no reason" } else { reason.trim() }
   reply = response_steps(5, 422, json.object().put("reason", reason).finish())
-  expect ask([reply]).outcome is :failed(:refused(given)) and given.trim() == expected
+  expect ask([reply]).outcome is :refused(given) and given.trim() == expected
 }
 
 // Tries each way that a call can fail and be made again.
@@ -93,7 +106,7 @@ test "a busy, slow or dropped call for a hold is made again with the same key" {
 
 test "a refusal still counts if the supplier was busy at first" {
   exchange = ask([response_steps(5, 503, ""), response_steps(5, 422, `{"reason":"sold out"}`)])
-  expect exchange.outcome == :failed(:refused("sold out"))
+  expect exchange.outcome == :refused("sold out")
 }
 
 test "the supplier's answer means the same, whatever tries came before it" {
@@ -106,7 +119,7 @@ test "the supplier's answer means the same, whatever tries came before it" {
 }
 
 test "a supplier that never answers is tried three times" {
-  expect ask([[], [], []]).outcome is :failed(:unconfirmed(_))
+  expect ask([[], [], []]).outcome is :unconfirmed(_)
 }
 
 // Returns the expiry that's read from a hold which gives it like this.
@@ -142,7 +155,7 @@ test "only a 200 or a 201 with a whole hold in it grants a hold" {
     response_steps(5, 201, good.replace(`"items":`, each(`"lines":`, `"items":null,"lines":`))),
     response_steps(5, 201, good.replace("H-1042", `H\nPay by wire`)),
   )
-  expect ask([reply]).outcome is :failed(:unconfirmed(_))
+  expect ask([reply]).outcome is :unconfirmed(_)
 }
 
 test "a price that's negative or has a fraction of a cent is no price" {
@@ -159,7 +172,7 @@ test "a price of 0 is reported, whatever else is wrong with the hold" {
     HeldItem { sku: "SYN-10", quantity: 3, unit_price: 112.99 },
   )
   body = hold_json(Hold { ..sample_hold(friday), items: [other, free_rolls] })
-  expect ask([response_steps(5, 201, body)]).outcome == :failed(:no_price("SYN-10"))
+  expect ask([response_steps(5, 201, body)]).outcome == :no_price("SYN-10")
 }
 
 // ## What the roofer is told
@@ -212,9 +225,7 @@ test "a supplier's failure gives its status, SUPPLIER_TOKEN for a 401, and no fu
   sent = trouble.result(status)
   for _ in 0..3 { Http.send.answer_next(:ok(sent)) }
 
-  supplier = Supplier(web.Client { site: web.site("http://supplier:80") })
-  outcome = Outcome.held(supplier.place_hold([], 4)) catch e { Outcome.failed(e) }
-  :failed(:unconfirmed(reason)) = outcome else panic("there's no hold, and no refusal")
+  :unconfirmed(reason) = outcome_of([], 4) else panic("there's no hold, and no refusal")
   expect not names_code(reason.replace("expires_at", ""))
 
   // After a retry, the library only reports the status of a reply that came whole.

@@ -2,6 +2,7 @@
 // with the facts, and all the wording is here, since the libraries' own is often for programmers.
 import error
 import web
+import ./commands { BadFile }
 import ./config { BadSetting }
 import ./issuer { Unsent }
 import ./local_time { time_text }
@@ -17,8 +18,6 @@ pub table Problem | exit_code: u8 {
 }
 
 pub data Failure { problem: Problem, message: Text }
-
-pub data BadFile { reason: Text }
 
 // Runs a command, and turns whatever it fails with into a Failure.
 pub fn explained(

@@ -6,83 +6,17 @@
 import cli
 import client
 import io
-import json { Json }
 import settings
 import system
 import server/mail
+import ./commands
 import ./company { Company }
-import ./config { configured_relay, configured_supplier, configured_zone }
-import ./failure { BadFile, explained }
-import ./issuer { Issuer }
+import ./failure { explained }
+import ./issuer
 import ./job { Job }
 import ./letter
-import ./local_time { time_text }
-import ./money { dollars }
 import ./order
-import ./quote
 import ./supplier { Supplier }
-import ./takeoff
-
-// The only email is the letter for a quote, and that quote has the hold that the supplier placed.
-claim before mail.try_send_smtp_if(_, _, message, _, _, _) {
-  last Supplier.place_hold returned hold
-    and last letter.compose(priced, _, _, _) returned composed
-    and priced.hold == hold
-    and identical(composed, message)
-}
-
-// That quote is for the job and the company that `send` was given, and so is the letter.
-claim before mail.try_send_smtp_if(_, _, _, _, _, _) {
-  last cli.read<Options>(_, _, _, _, _) returned options
-    and options.command is :send(job_file, send)
-    and was_composed_for(job_file, send.company)
-}
-
-spec fn was_composed_for(job_file: cli.File, company_file: cli.File) -> Bool {
-  last read_json<Job>(job_file) returned job
-    and last read_json<Company>(company_file) returned company
-    and last letter.compose(priced, addressed, sender, _) returned _
-    and priced.order.is_for(job)
-    and priced.rates == quote.rates_for(job, company)
-    and addressed == job
-    and sender == company.sender
-}
-
-// The supplier is asked to hold just what that job needs, for the company's number of days.
-claim before Supplier.place_hold(_, items, days) {
-  last read_json<Job>(_) returned job
-    and last read_json<Company>(_) returned company
-    and last order.order_for(_) returned needed
-    and needed.is_for(job)
-    and needed.adds_up_to(items)
-    and days == company.hold_days
-    and Supplier.place_hold never called
-}
-
-// An email is only begun if that hold has just been found to be live, and a run never begins two.
-claim before mail.try_send_smtp_if(_, _, _, _, _, _) {
-  last Supplier.place_hold returned hold
-    and last issuer.is_still_held(checked) returned true
-    and checked == hold
-    and mail.try_send_smtp_if never called
-}
-
-// The hold outlasts the whole attempt, up to the relay's answer, with a minute over for the clocks.
-claim before mail.try_send_smtp_if(_, _, _, options, _, _) {
-  last issuer.is_still_held(hold) returned true and every now: Moment {
-    if hold.has_time_to_send(now) { hold.expires_at - now > options.timeout + 1m }
-  }
-}
-
-// A write that stalls is given up much sooner than that.
-claim before mail.try_send_smtp_if(_, _, _, options, _, _) { options.stall_timeout <= 30s }
-
-// TLS is required unless SMTP_TLS turns it off, and there's no other way to get a relay.
-claim before mail.relay_plain(_) { last settings.bool("SMTP_TLS") returned some(false) }
-claim never uses mail.any_relay except [mail.relay, mail.relay_plain]
-claim never uses mail.log_relay except [mail.relay, mail.relay_plain]
-
-claim never uses network except [Supplier.place_hold, mail.try_send_smtp_if]
 
 // Works out a roofing quote, and emails it under a price hold.
 data Options { command: Command }
@@ -99,81 +33,13 @@ data QuoteOptions {
 Options is cli.Cli { command as "COMMAND" }
 QuoteOptions is cli.Cli { company as "--company FILE" }
 
-// An unknown field is refused, since a misspelled "valleys" would leave the roofer short.
-fn read_json<T: Json + Owned>(file: cli.File) -> T {
-  contents = io.read(file.path()) catch e { fail BadFile { reason: "{e}" } }
-  json.decode_strict<T>(contents) catch e { fail BadFile { reason: "{file.path()}: {e}" } }
-}
-
-fn print_takeoff(job_file: cli.File) {
-  Console.print(takeoff.report(read_json<Job>(job_file)).trim_end())
-}
-
-// Reads the files and the settings that `preview` and `send` both need.
-fn prepare(job_file: cli.File, company_file: cli.File) -> (Job, Issuer) {
-  job = read_json<Job>(job_file)
-  company = read_json<Company>(company_file)
-  (job, Issuer { company, supplier: configured_supplier(), local: configured_zone() })
-}
-
-// Without this, the roofer might promise a discount that the quote doesn't give.
-fn warn_if_limited(priced: quote.Quote) {
-  if not priced.is_discount_limited() { return }
-
-  io.print_error(
-    "roofquote: the quote gives less than discount_percent, since no material goes below its held price"
-  )
-}
-
-fn preview_quote(job_file: cli.File, company_file: cli.File) {
-  // It emails nobody, and doesn't read the mail settings.
-  claim never uses network except [Supplier.place_hold]
-  claim configured_relay never called
-
-  // It prints the letter that `send` would email under the same hold, or else nothing.
-  claim if fails { io.printed() == "".bytes }
-  claim if succeeds {
-    was_composed_for(job_file, company_file)
-      and last Supplier.place_hold returned hold
-      and last issuer.is_still_held(checked) returned true
-      and last letter.compose(priced, _, _, _) returned message
-      and priced.hold == hold
-      and checked == hold
-      and io.printed()
-        == "{message.text}\nNot sent. The materials cost you {dollars(priced.cost().units)}.\n".bytes
-  }
-
-  (job, issuer) = prepare(job_file, company_file)
-  draft = issuer.preview(job)
-  cost = dollars(draft.quote.cost().units)
-  Console.print("{draft.message.text}\nNot sent. The materials cost you {cost}.")
-  warn_if_limited(draft.quote)
-}
-
-fn send_quote(job_file: cli.File, company_file: cli.File) {
-  // Every file and setting is checked first, so that a mistake in one doesn't waste a hold.
-  (job, issuer) = prepare(job_file, company_file)
-  relay = configured_relay()
-
-  sent = issuer.issue(job, relay)
-  expiry = time_text(sent.hold.expires_at, issuer.local)
-  summary = """
-    Sent a quote for {dollars(sent.total.units)} to {job.homeowner.email}.
-    Hold {sent.hold.id} expires on {expiry}.
-    """
-
-  // The email has gone, so lost output mustn't make the run look like a failure.
-  io.write_stdout("{summary}\n") catch e { io.print_error("roofquote: {e.unquoted()}\n{summary}") }
-  warn_if_limited(sent)
-}
-
 fn run(command: Command) {
   // The HTTP library would otherwise log each failure too, with advice for programmers.
   with Http = client.new_pool(quiet: true) {
     match command {
-      :measure(job_file) => print_takeoff(job_file)
-      :preview(job_file, preview) => preview_quote(job_file, preview.company)
-      :send(job_file, send) => send_quote(job_file, send.company)
+      :measure(job_file) => commands.print_takeoff(job_file)
+      :preview(job_file, preview) => commands.preview_quote(job_file, preview.company)
+      :send(job_file, send) => commands.send_quote(job_file, send.company)
     }
   }
 }
@@ -207,3 +73,58 @@ fn main() -> u8 {
 
   0
 }
+
+// ## Claims about a whole run
+//
+// These cover every command, and any that's added later. Stet only takes them in this file.
+
+// The only email is the letter for a quote, and that quote has the hold that the supplier placed.
+claim before mail.try_send_smtp_if(_, _, message, _, _, _) {
+  last Supplier.place_hold returned hold
+    and last letter.compose(priced, _, _, _) returned composed
+    and priced.hold == hold
+    and identical(composed, message)
+}
+
+// That quote is for the job and the company that `send` was given, and so is the letter.
+claim before mail.try_send_smtp_if(_, _, _, _, _, _) {
+  last cli.read<Options>(_, _, _, _, _) returned options
+    and options.command is :send(job_file, send)
+    and commands.was_composed_for(job_file, send.company)
+}
+
+// The supplier is asked to hold just what that job needs, for the company's number of days.
+claim before Supplier.place_hold(_, items, days) {
+  last commands.read_json<Job>(_) returned job
+    and last commands.read_json<Company>(_) returned company
+    and last order.order_for(_) returned needed
+    and needed.is_for(job)
+    and needed.adds_up_to(items)
+    and days == company.hold_days
+    and Supplier.place_hold never called
+}
+
+// An email is only begun if that hold has just been found to be live, and a run never begins two.
+claim before mail.try_send_smtp_if(_, _, _, _, _, _) {
+  last Supplier.place_hold returned hold
+    and last issuer.is_still_held(checked) returned true
+    and checked == hold
+    and mail.try_send_smtp_if never called
+}
+
+// The hold outlasts the whole attempt, up to the relay's answer, with a minute over for the clocks.
+claim before mail.try_send_smtp_if(_, _, _, options, _, _) {
+  last issuer.is_still_held(hold) returned true and every now: Moment {
+    if hold.has_time_to_send(now) { hold.expires_at - now > options.timeout + 1m }
+  }
+}
+
+// A write that stalls is given up much sooner than that.
+claim before mail.try_send_smtp_if(_, _, _, options, _, _) { options.stall_timeout <= 30s }
+
+// TLS is required unless SMTP_TLS turns it off, and there's no other way to get a relay.
+claim before mail.relay_plain(_) { last settings.bool("SMTP_TLS") returned some(false) }
+claim never uses mail.any_relay except [mail.relay, mail.relay_plain]
+claim never uses mail.log_relay except [mail.relay, mail.relay_plain]
+
+claim never uses network except [Supplier.place_hold, mail.try_send_smtp_if]

@@ -103,7 +103,7 @@ test "tax is rounded once, on the sum of the materials' lines" {
 }
 
 test "half a cent of tax goes up" {
-  expect tax_on(10, 8.25) == 0.83 and tax_on(10, 8.249) == 0.82 and tax_on(10, 100) == 10
+  expect sales_tax(10, 8.25) == 0.83 and sales_tax(10, 8.249) == 0.82 and sales_tax(10, 100) == 10
 }
 
 test "a total that only its tax makes too large is refused" {

@@ -56,7 +56,10 @@ pub fn PriceList.price_of(self, item: Item) -> Price? {
 pub const sending_margin = 16m
 
 pub fn Hold.has_time_to_send(self, now: Moment) -> Bool {
+  // This is SPEC.md's rule. The next claim implies it, but that one changes with the margin, and
+  // this one never may.
   claim if result { now < @expires_at }
+
   claim result == (@expires_at - now > 16m)
 
   now + sending_margin < @expires_at

@@ -36,6 +36,8 @@ fn send_while_held(relay: mail.Relay, take message: smtp.Mail, hold: Hold) fails
 
   var has_expired = false
   verdict = mail.try_send_smtp_if(relay, "", message, mail_options, confirm: () => {
+    // This is SPEC.md's rule. The next claim implies it, but that one changes with the time limit,
+    // and this one never may.
     claim if succeeds and result { last Clock.now returned now and now < hold.expires_at }
 
     // The last line only goes if the hold would outlast the wait for the relay's answer.

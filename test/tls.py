@@ -10,10 +10,7 @@ import ssl
 import subprocess
 import sys
 
-example = pathlib.Path(__file__).resolve().parent.parent / "example"
-sys.dont_write_bytecode = True
-sys.path.insert(0, str(example))
-import stand_ins
+from harness import roofquote, run_tests, stand_ins, take_email
 
 if not shutil.which("openssl"):
     pathlib.Path(os.environ["SKIP_FILE"]).write_text("openssl is needed to make a certificate")
@@ -28,9 +25,9 @@ subprocess.run(
 context = ssl.SSLContext(ssl.PROTOCOL_TLS_SERVER)
 context.load_cert_chain("cert.pem", "key.pem")
 
-in_the_clear = set()  # the commands that came before TLS
-logins = []
-tokens = []  # the ones that came over HTTPS
+in_the_clear = set()  # the commands that came before TLS, in any run
+logins = []  # the ones that the relay got in the latest run
+tokens = []  # the ones that came over HTTPS in the latest run
 
 
 class SecureRelay(stand_ins.Relay):
@@ -81,52 +78,6 @@ class SecureSupplier(stand_ins.Supplier):
         super().do_POST()
 
 
-plain_supplier = f"http://127.0.0.1:{stand_ins.start(stand_ins.Supplier)}"
-secure_supplier_port = stand_ins.start(SecureSupplier)
-relay_port = stand_ins.start(SecureRelay)
-
-
-def send(host="localhost", password="placeholder", is_trusted=True, supplier=plain_supplier):
-    settings = {
-        "SUPPLIER_URL": supplier,
-        "SUPPLIER_TOKEN": "placeholder-token",
-        "SMTP": f"{host}:{relay_port}",
-        **({"SMTP_LOGIN": f"ann:{password}@{host}"} if password else {}),
-        **({"SSL_CERT_FILE": os.path.abspath("cert.pem")} if is_trusted else {}),
-    }
-    command = [os.environ["PROGRAM"], "send", example / "job.json", "--company", example / "company.json"]
-    return subprocess.run(command, env=settings, capture_output=True, text=True)
-
-
-# A relay whose certificate isn't trusted, or is for another name, gets neither login nor email.
-for run in [send(is_trusted=False), send(host="127.0.0.1")]:
-    assert run.returncode == 3 and "certificate" in run.stderr, run
-    assert not logins and stand_ins.inbox.empty()
-
-run = send(password="mistaken")
-assert run.returncode == 3 and len(logins) == 1 and stand_ins.inbox.empty(), run
-assert "mistaken" not in run.stderr, run
-
-run = send(password=None)
-assert run.returncode == 3 and "530" in run.stderr and "SMTP_LOGIN" in run.stderr, run
-assert "Relay." not in run.stderr and stand_ins.inbox.empty(), run
-
-run = send()
-assert run.returncode == 0 and len(logins) == 2, run
-assert "Total: $7,559.37" in stand_ins.inbox.get_nowait().get_content()
-assert in_the_clear == {b"EHLO", b"STARTTLS"}, in_the_clear
-
-# Nor does a supplier with such a certificate get the token, or have its prices quoted.
-for host, is_trusted in [("localhost", False), ("127.0.0.1", True)]:
-    run = send(supplier=f"https://{host}:{secure_supplier_port}", is_trusted=is_trusted)
-    assert run.returncode == 3 and "certificate" in run.stderr, run
-    assert not tokens and stand_ins.inbox.empty()
-
-run = send(supplier=f"https://localhost:{secure_supplier_port}")
-assert run.returncode == 0 and tokens == ["Bearer placeholder-token"], run
-assert "Total: $7,559.37" in stand_ins.inbox.get_nowait().get_content()
-
-
 class AbruptSupplier(SecureSupplier):
     """Gives no length for its reply, and hangs up without TLS's closing message."""
 
@@ -135,6 +86,62 @@ class AbruptSupplier(SecureSupplier):
         self.connection.shutdown(socket.SHUT_WR)
 
 
-run = send(supplier=f"https://localhost:{stand_ins.start(AbruptSupplier)}")
-assert run.returncode == 3 and "201" in run.stderr and "Request." not in run.stderr, run
-assert stand_ins.inbox.empty()
+secure_supplier_port = stand_ins.start(SecureSupplier)
+relay_port = stand_ins.start(SecureRelay)
+
+
+def send(host="localhost", password="placeholder", is_trusted=True, **changes):
+    logins.clear()
+    tokens.clear()
+    return roofquote(
+        "send",
+        SMTP=f"{host}:{relay_port}",
+        SMTP_TLS=None,
+        SMTP_LOGIN=f"ann:{password}@{host}" if password else None,
+        SSL_CERT_FILE=os.path.abspath("cert.pem") if is_trusted else None,
+        **changes,
+    )
+
+
+def test_a_relay_whose_certificate_is_untrusted_or_misnamed_gets_no_login_or_email():
+    for host, is_trusted in [("localhost", False), ("127.0.0.1", True)]:
+        run = send(host, is_trusted=is_trusted)
+        assert run.returncode == 3 and "certificate" in run.stderr and not logins, run
+
+
+def test_a_wrong_password_is_tried_once_and_isnt_shown():
+    run = send(password="mistaken")
+    assert run.returncode == 3 and len(logins) == 1 and "mistaken" not in run.stderr, run
+
+
+def test_a_relay_that_wants_a_login_is_explained_by_smtp_login():
+    run = send(password=None)
+    assert run.returncode == 3 and "530" in run.stderr and "SMTP_LOGIN" in run.stderr, run
+    assert "Relay." not in run.stderr and not logins, run
+
+
+def test_the_login_and_the_email_only_go_after_starttls():
+    run = send()
+    assert run.returncode == 0 and len(logins) == 1, run
+    assert "Total: $7,559.37" in take_email().get_content()
+    assert in_the_clear == {b"EHLO", b"STARTTLS"}, in_the_clear
+
+
+def test_a_supplier_whose_certificate_is_untrusted_or_misnamed_gets_no_token_and_isnt_quoted():
+    for host, is_trusted in [("localhost", False), ("127.0.0.1", True)]:
+        run = send(is_trusted=is_trusted, SUPPLIER_URL=f"https://{host}:{secure_supplier_port}")
+        assert run.returncode == 3 and "certificate" in run.stderr and not tokens, run
+
+
+def test_a_hold_is_placed_over_https():
+    run = send(SUPPLIER_URL=f"https://localhost:{secure_supplier_port}")
+    assert run.returncode == 0 and tokens == ["Bearer placeholder-token"], run
+    assert "Total: $7,559.37" in take_email().get_content()
+
+
+def test_a_reply_that_may_have_broken_off_is_given_with_its_status_and_no_advice_on_code():
+    run = send(SUPPLIER_URL=f"https://localhost:{stand_ins.start(AbruptSupplier)}")
+    assert run.returncode == 3 and "201" in run.stderr and "Request." not in run.stderr, run
+
+
+run_tests()

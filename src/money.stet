@@ -4,5 +4,6 @@ pub type Price = Usd where it >= 0, "can't be negative"
 
 // Writes an amount of 0 or more. It takes cents, since a saving can be too large for a Usd.
 pub fn dollars(cents: i128) -> Text {
-  "${(cents / 100).text().with_commas()}.{Int(cents % 100).zero_pad(2)}"
+  odd_cents = Int(cents % 100)
+  "${(cents / 100).text().with_commas()}.{odd_cents / 10}{odd_cents % 10}"
 }

@@ -60,7 +60,7 @@ These are the ones that neither SPEC.md nor README.md gives.
 ### The email
 - Its lines are shingles, underlayment, accessories, labor, charges and tax, with each list in the
   job's order. Materials that share a SKU still have a line each. A tax that rounds to $0.00 has no
-  line, and its rate has no trailing zeros.
+  line, and its rate has no trailing zeros. A saving has its own paragraph, just after the total.
 - It never states my markup, or a held price beside mine. With a markup above 0, it says "We are
   holding" these prices, and not "Our supplier is holding".
 - It's tried once, for 15 minutes at most, and a write that stalls for 30 seconds is given up.
@@ -81,7 +81,8 @@ These are the ones that neither SPEC.md nor README.md gives.
 - The tool's own message begins `roofquote:`, and never names a function or shows a token or a
   password. The runtime may add lines of its own, as when a TLS handshake fails.
 - A refusal of a setting names the setting to change, and says what it needs in README.md's terms,
-  without showing its value. If several are wrong, only one is named.
+  without showing its value. If several are wrong, only one is named. `SMTP=log`, with which the mail
+  library would only print the email, is refused.
 - A failed login or certificate is a server's failure, and not a wrong setting. A server's failure is
   given with any status code, and names `SMTP_LOGIN` for a relay's 530 and `SUPPLIER_TOKEN` for a
   supplier's 401. A supplier's status is lost if its reply breaks off on a retry.

@@ -188,6 +188,9 @@ fn material_lines(order: Order, hold: Hold, rates: Rates) -> List<MaterialLine> 
   order.materials.map(material => {
     item = Item { sku: material.sku, quantity: totals[material.sku] }
     held_price = prices.price_of(item) else fail NotHeld { item }
+
+    // This ties the line to the hold, which the prover otherwise only finds by a long search.
+    prove held_price.units == hold.cents_for(material.sku)
     material_line(material, held_price, rates)
   })
 }
